@@ -1,0 +1,15 @@
+# Notes
+
+## Open questions
+- **Is touching a warning level a crossing?** SPEC.md doesn't say which side a reading exactly on the level is on, and a warning may be for high or for low water. So below, on and above are three sides, and any move between them is kept. There's no hysteresis, so water that ripples around a warning level is hardly thinned.
+- **How does the library learn of a pump switch?** We assume that the daemon knows which pumps run, and sends that with each reading. Nothing is guessed from the level.
+- **What is an outage?** We take it to be either readings flagged `missing`, or a silence longer than the gauge's `max_gap`.
+- **Which quality flags are there?** We assume that the daemon's own map onto `good`, `suspect` and `missing`.
+
+## Rules that must always hold
+1. The redrawn trend is within tolerance of every good reading, and within the tighter one near a warning level.
+2. No line is drawn across an outage or a change of quality.
+3. The readings on both sides of a warning level crossing, a pump switch, an outage or a change of quality are kept.
+4. Every kept point is a reading that was really pushed, given once and in order of time.
+5. The reported error is the largest that the thinning introduced, and is never understated.
+6. No reading and no setting can crash the daemon, and a refused reading changes nothing.
