@@ -1,0 +1,50 @@
+// A gauge's settings, and what they ask of its readings.
+
+import ./reading { Reading }
+
+// A level that matters, for high water or for low.
+pub data Warning {
+  level: i32,
+  // A reading is near this warning if it's at most this far above or below its level.
+  margin: u32,
+  // The tolerance for a reading that's near it.
+  tolerance: u32,
+}
+
+// How one gauge is thinned. Any values are valid, and smaller numbers tend to keep more.
+pub data Settings {
+  // How far above or below a reading the redrawn line may pass.
+  tolerance: u32,
+  // In any order. Where several tolerances apply, the smallest counts.
+  warnings: List<Warning> = [],
+}
+
+fn Warning.is_near(self, level: i32) -> Bool { (Int(level) - @level).abs() <= @margin }
+
+// No two levels are further apart than this, so any line meets it.
+const unlimited_tolerance = u32.max_value()
+
+pub fn Settings.tolerance_for(self, reading: Reading) -> u32 {
+  // It's the smallest of the tolerances that apply.
+  claim if reading.has_level() {
+    result <= @tolerance and every warning in @warnings {
+      if -warning.margin <= reading.level - warning.level <= warning.margin {
+        result <= warning.tolerance
+      }
+    }
+  }
+
+  claim result >= @tolerance or any warning in @warnings {
+    -warning.margin <= reading.level - warning.level <= warning.margin
+      and result == warning.tolerance
+  }
+
+  if not reading.has_level() { return unlimited_tolerance }
+
+  var tightest = @tolerance
+  for warning in @warnings {
+    if warning.is_near(reading.level) { tightest = min(tightest, warning.tolerance) }
+  }
+
+  tightest
+}
