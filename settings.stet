@@ -17,9 +17,16 @@ pub data Settings {
   tolerance: u32,
   // In any order. Where several tolerances apply, the smallest counts.
   warnings: List<Warning> = [],
+  // A longer time than this between two readings is an outage.
+  max_gap: u64,
 }
 
 fn Warning.is_near(self, level: i32) -> Bool { (Int(level) - @level).abs() <= @margin }
+
+// Below, on and above the level are three sides, so that reaching it counts from either direction.
+fn Warning.is_crossed(self, before: i32, after: i32) -> Bool {
+  (Int(before) - @level).sign() != (Int(after) - @level).sign()
+}
 
 // No two levels are further apart than this, so any line meets it.
 const unlimited_tolerance = u32.max_value()
@@ -47,4 +54,27 @@ pub fn Settings.tolerance_for(self, reading: Reading) -> u32 {
   }
 
   tightest
+}
+
+// Whether there's a silence or a change of quality between two consecutive readings. No line may
+// bridge that.
+pub fn Settings.is_break(self, before: Reading, after: Reading) -> Bool {
+  before.quality != after.quality or i128(after.time) - before.time > @max_gap
+}
+
+// Whether two consecutive readings both have to be kept.
+pub fn Settings.is_event(self, before: Reading, after: Reading) -> Bool {
+  // The water never reaches, passes or leaves a warning level unnoticed.
+  claim every warning in @warnings {
+    if after.has_level()
+        and before.level != after.level
+        and min(before.level, after.level) <= warning.level <= max(before.level, after.level) {
+      result
+    }
+  }
+
+  @is_break(before, after)
+    or before.pumps != after.pumps
+    or (after.has_level()
+      and @warnings.any(warning => warning.is_crossed(before.level, after.level)))
 }

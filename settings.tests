@@ -6,6 +6,7 @@ const canal = Settings {
     Warning { level: 100, margin: 20, tolerance: 4 },
     Warning { level: 500, margin: 20, tolerance: 99 },
   ],
+  max_gap: 5,
 }
 
 fn tolerance_at(level: i32) -> u32 { canal.tolerance_for(Reading { time: 0, level }) }
@@ -21,4 +22,38 @@ test "a warning never loosens the tolerance" { expect tolerance_at(500) == 10 }
 
 test "a missing reading's level asks nothing of a line" {
   expect canal.tolerance_for(Reading { time: 0, level: 100, quality: :missing }) == 0xffff_ffff
+}
+
+fn is_crossing(before: i32, after: i32) -> Bool {
+  canal.is_event(Reading { time: 0, level: before }, Reading { time: 1, level: after })
+}
+
+test is_crossing {
+  99, 101    => true
+  101, 99    => true
+  99, 100    => true
+  101, 100   => true
+  100, 101   => true
+  -399, -401 => true
+  100, 100   => false
+  101, 499   => false
+}
+
+test "a silence is an outage once it's longer than max_gap" {
+  first = Reading { time: -1, level: 0 }
+  expect not canal.is_event(first, Reading { time: 4, level: 0 })
+  expect canal.is_break(first, Reading { time: each(5, Int.max_value()), level: 0 })
+}
+
+test "a change of quality breaks the line, and a pump switch doesn't" {
+  first = Reading { time: 0, level: 0, pumps: 0b01 }
+  expect canal.is_break(first, Reading { ..first, time: 1, quality: each(:suspect, :missing) })
+
+  switched = Reading { ..first, time: 1, pumps: 0b10 }
+  expect canal.is_event(first, switched) and not canal.is_break(first, switched)
+}
+
+test "missing readings cross no warning level" {
+  first = Reading { time: 0, level: 0, quality: :missing }
+  expect not canal.is_event(first, Reading { ..first, time: 1, level: 9999 })
 }
