@@ -1,0 +1,52 @@
+// Slopes as exact fractions, so that no rounding can let a line out of its tolerance.
+
+import ./reading { Reading }
+
+// A difference between two levels, give or take a tolerance, is smaller than this.
+const max_rise = 1 << 33
+
+type Rise = Int where -max_rise <= it <= max_rise
+type Run = u64 where it > 0
+
+pub data Slope { rise: Rise, run: Run }
+
+pub fn Slope.between(from: Reading, to: Reading) -> Slope {
+  require from.time < to.time
+
+  Slope { rise: Int(to.level) - from.level, run: u64(i128(to.time) - from.time) }
+}
+
+fn Slope.is_at_most(self, other: Slope) -> Bool {
+  i128(@rise) * other.run <= i128(other.rise) * @run
+}
+
+// The slopes from `low` to `high`, inclusive.
+pub data SlopeRange { low: Slope, high: Slope }
+
+pub fn SlopeRange.all() -> SlopeRange {
+  SlopeRange { low: Slope { rise: -max_rise, run: 1 }, high: Slope { rise: max_rise, run: 1 } }
+}
+
+// The slopes of the lines that start at `from` and pass within `tolerance` of `reading`.
+pub fn SlopeRange.around(from: Reading, reading: Reading, tolerance: u32) -> SlopeRange {
+  require from.time < reading.time
+
+  exact = Slope.between(from, reading)
+  SlopeRange {
+    low: Slope { ..exact, rise: exact.rise - tolerance },
+    high: Slope { ..exact, rise: exact.rise + tolerance },
+  }
+}
+
+pub fn SlopeRange.has(self, slope: Slope) -> Bool {
+  @low.is_at_most(slope) and slope.is_at_most(@high)
+}
+
+pub fn SlopeRange.is_empty(self) -> Bool { not @low.is_at_most(@high) }
+
+pub fn SlopeRange.intersection(self, other: SlopeRange) -> SlopeRange {
+  SlopeRange {
+    low: if @low.is_at_most(other.low) { other.low } else { @low },
+    high: if other.high.is_at_most(@high) { other.high } else { @high },
+  }
+}
