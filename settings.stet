@@ -19,6 +19,9 @@ pub data Settings {
   warnings: List<Warning> = [],
   // A longer time than this between two readings is an outage.
   max_gap: u64,
+  // A point is kept as soon as this many readings are pending. That bounds the gauge's memory, and
+  // what's lost if the daemon dies.
+  max_pending: u32,
 }
 
 fn Warning.is_near(self, level: i32) -> Bool { (Int(level) - @level).abs() <= @margin }

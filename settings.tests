@@ -7,6 +7,7 @@ const canal = Settings {
     Warning { level: 500, margin: 20, tolerance: 99 },
   ],
   max_gap: 5,
+  max_pending: 3600,
 }
 
 fn tolerance_at(level: i32) -> u32 { canal.tolerance_for(Reading { time: 0, level }) }
