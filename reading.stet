@@ -17,3 +17,10 @@ pub data Reading {
 }
 
 pub fn Reading.has_level(self) -> Bool { @quality is not :missing }
+
+// A reading that was kept.
+pub data Point {
+  reading: Reading,
+  // Whether to draw a line to here from the point before.
+  is_joined: Bool,
+}
