@@ -3,6 +3,7 @@
 import ./fan { Fan }
 import ./reading { Point, Reading }
 import ./settings { Settings }
+import ./trend { Trend }
 
 // A reading was refused because it wasn't later than the one before, which was at `latest`.
 pub data OutOfOrder { latest: Int }
@@ -13,10 +14,13 @@ pub type Gauge {
   // The last reading that was kept, and then the pending ones.
   run: List<Reading> = [],
   fan: Fan,
+  trend: Trend,
 }
 
 // Makes a gauge, with its own copy of the settings.
-export fn Gauge.new(settings: Settings) -> Gauge { Gauge { settings, fan: Fan.new() } }
+export fn Gauge.new(settings: Settings) -> Gauge {
+  Gauge { settings, fan: Fan.new(), trend: Trend.new() }
+}
 
 // Takes the next reading, and returns the points to store, oldest first. Usually there are none.
 export fn Gauge.push(edit self, reading: Reading) -> List<Point> fails OutOfOrder {
@@ -38,6 +42,10 @@ export fn Gauge.push(edit self, reading: Reading) -> List<Point> fails OutOfOrde
 // whenever storage has to be up to date. Later readings carry on from the last point.
 export fn Gauge.flush(edit self) -> List<Point> { @settle(is_final: true) }
 
+// The furthest that any line so far passes above or below a reading, in thousandths of a level's
+// unit, rounded up. Pending readings don't count until a line covers them.
+export fn Gauge.largest_error_thousandths(self) -> Int { @trend.largest_error }
+
 // Keeps a reading, and starts a new run from it.
 fn Gauge.restart(edit self, reading: Reading, is_joined: Bool) -> Point {
   @run = [reading]
@@ -52,8 +60,7 @@ fn Gauge.settle(edit self, is_final: Bool) -> List<Point> {
     is_over = @fan.advance(rest, @settings)
     if not is_over and not is_final { break }
 
-    reading = rest[@fan.end]
-    points.push(Point { reading, is_joined: reading.has_level() })
+    points.push(@trend.span(rest[..@fan.end + 1]))
 
     // The fan may have seen readings past its end. The next one looks at those again.
     start += @fan.end

@@ -91,3 +91,23 @@ test "a reading that isn't later than the last is refused, and changes nothing" 
 
   expect gauge.flush() == [Point { reading: Reading { time: 2, level: 0 }, is_joined: true }]
 }
+
+fn error_of(readings: [Reading]) -> Int {
+  var gauge = Gauge.new(canal)
+  for reading in readings { _ = gauge.push(reading) }
+  _ = gauge.flush()
+  gauge.largest_error_thousandths()
+}
+
+test "the error is the largest of any line, rounded up" {
+  expect error_of([]) == 0
+  expect error_of(each_second([0, 3, 6])) == 0
+  expect error_of(each_second([0, 0, 1, 1])) == 334
+  expect error_of(each_second([0, -5, 0, 500, 502, 500])) == 5000
+}
+
+test "a suspect level counts toward the error, and a missing one doesn't" {
+  readings = each_second([0, 4, 0])
+  expect error_of(readings.map(reading => Reading { ..reading, quality: :suspect })) == 4000
+  expect error_of(readings.map(reading => Reading { ..reading, quality: :missing })) == 0
+}
