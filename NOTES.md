@@ -3,8 +3,8 @@
 ## Open questions
 - **Is touching a warning level a crossing?** SPEC.md doesn't say which side a reading exactly on the level is on, and a warning may be for high or for low water. So below, on and above are three sides, and any move between them is kept. There's no hysteresis, so water that ripples around a warning level is hardly thinned.
 - **How does the library learn of a pump switch?** We assume that the daemon knows which pumps run, and sends that with each reading. Nothing is guessed from the level.
-- **What is an outage?** We take it to be either readings flagged `missing`, or a silence longer than the gauge's `max_gap`.
-- **Which quality flags are there?** We assume that the daemon's own map onto `good`, `suspect` and `missing`.
+- **What is an outage?** We take it to be either readings marked `is_missing`, or a silence longer than the gauge's `max_gap`.
+- **Which quality flags are there?** SPEC.md doesn't list them, so the library gives them no meaning. Any change in them breaks the line, and flagged readings get the same tolerance as good ones.
 
 ## Rules that must always hold
 1. The redrawn trend is within tolerance of every good reading, and within the tighter one near a warning level.

@@ -1,22 +1,20 @@
 // What the daemon pushes, and what it gets back.
 
-// A `suspect` level is thinned like a `good` one, but on lines of its own. A `missing` reading is a
-// poll that gave no usable level.
-pub type Quality = good | suspect | missing
-
 // One poll of a gauge.
 pub data Reading {
   // In a unit of the caller's choice, such as seconds since 1970.
   time: Int,
-  // In a unit of the caller's choice, such as millimeters above NAP. It means nothing if the
-  // quality is `missing`.
+  // In a unit of the caller's choice, such as millimeters above NAP.
   level: i32,
-  quality: Quality = :good,
+  // The daemon's own quality flags. Any difference in them is a change of quality.
+  quality: u32 = 0,
   // One bit for each pump that's running.
   pumps: u32 = 0,
+  // The poll gave no usable level, so `level` means nothing. That's an outage.
+  is_missing: Bool = false,
 }
 
-pub fn Reading.has_level(self) -> Bool { @quality is not :missing }
+pub fn Reading.has_level(self) -> Bool { not @is_missing }
 
 // A reading that was kept.
 pub data Point {

@@ -59,10 +59,12 @@ pub fn Settings.tolerance_for(self, reading: Reading) -> u32 {
   tightest
 }
 
-// Whether there's a silence or a change of quality between two consecutive readings. No line may
-// bridge that.
+// Whether an outage begins or ends between two consecutive readings, or the quality changes. No
+// line may bridge that.
 pub fn Settings.is_break(self, before: Reading, after: Reading) -> Bool {
-  before.quality != after.quality or i128(after.time) - before.time > @max_gap
+  before.quality != after.quality
+    or before.is_missing != after.is_missing
+    or i128(after.time) - before.time > @max_gap
 }
 
 // Whether two consecutive readings both have to be kept.

@@ -22,7 +22,7 @@ test "the tolerance tightens up to the edge of a margin, on both sides" {
 test "a warning never loosens the tolerance" { expect tolerance_at(500) == 10 }
 
 test "a missing reading's level asks nothing of a line" {
-  expect canal.tolerance_for(Reading { time: 0, level: 100, quality: :missing }) == 0xffff_ffff
+  expect canal.tolerance_for(Reading { time: 0, level: 100, is_missing: true }) == 0xffff_ffff
 }
 
 fn is_crossing(before: i32, after: i32) -> Bool {
@@ -48,13 +48,14 @@ test "a silence is an outage once it's longer than max_gap" {
 
 test "a change of quality breaks the line, and a pump switch doesn't" {
   first = Reading { time: 0, level: 0, pumps: 0b01 }
-  expect canal.is_break(first, Reading { ..first, time: 1, quality: each(:suspect, :missing) })
+  expect canal.is_break(first, Reading { ..first, time: 1, quality: each(1, 0x8000_0000) })
+  expect canal.is_break(first, Reading { ..first, time: 1, is_missing: true })
 
   switched = Reading { ..first, time: 1, pumps: 0b10 }
   expect canal.is_event(first, switched) and not canal.is_break(first, switched)
 }
 
 test "missing readings cross no warning level" {
-  first = Reading { time: 0, level: 0, quality: :missing }
+  first = Reading { time: 0, level: 0, is_missing: true }
   expect not canal.is_event(first, Reading { ..first, time: 1, level: 9999 })
 }

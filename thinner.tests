@@ -47,15 +47,15 @@ test "both sides of a pump switch are kept, and joined" {
   expect sketch(readings) == "0-2-3-5-6-8"
 }
 
-test "suspect readings get lines of their own" {
+test "flagged readings get lines of their own" {
   var readings = each_second([0; 9])
-  for i in 3..6 { readings[i].quality = :suspect }
+  for i in 3..6 { readings[i].quality = 0x40 }
   expect sketch(readings) == "0-2 3-5 6-8"
 }
 
 test "missing readings get no line, whatever their levels" {
   var readings = each_second([0, 0, 0, i32.min_value(), i32.max_value(), i32.min_value(), 0, 0, 0])
-  for i in 3..6 { readings[i].quality = :missing }
+  for i in 3..6 { readings[i].is_missing = true }
   expect sketch(readings) == "0-2 3 5 6-8"
 }
 
@@ -106,8 +106,8 @@ test "the error is the largest of any line, rounded up" {
   expect error_of(each_second([0, -5, 0, 500, 502, 500])) == 5000
 }
 
-test "a suspect level counts toward the error, and a missing one doesn't" {
+test "a flagged level counts toward the error, and a missing one doesn't" {
   readings = each_second([0, 4, 0])
-  expect error_of(readings.map(reading => Reading { ..reading, quality: :suspect })) == 4000
-  expect error_of(readings.map(reading => Reading { ..reading, quality: :missing })) == 0
+  expect error_of(readings.map(reading => Reading { ..reading, quality: 0x40 })) == 4000
+  expect error_of(readings.map(reading => Reading { ..reading, is_missing: true })) == 0
 }

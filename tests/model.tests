@@ -1,7 +1,7 @@
 // Compares the library with a slow model, which tries every line and knows nothing of slopes.
 
 import random
-import /reading { Point, Quality, Reading }
+import /reading { Point, Reading }
 import /settings { Settings, Warning }
 import /thinner { Gauge }
 
@@ -22,7 +22,7 @@ fn miss(from: Reading, to: Reading, reading: Reading) -> Int {
 }
 
 fn is_close_enough(settings: Settings, reading: Reading, error: Int) -> Bool {
-  if reading.quality is :missing { return true }
+  if reading.is_missing { return true }
   error <= Int(settings.tolerance) * 1000 and settings.warnings.all(warning => {
     (Int(reading.level) - warning.level).abs() > warning.margin
       or error <= Int(warning.tolerance) * 1000
@@ -30,12 +30,12 @@ fn is_close_enough(settings: Settings, reading: Reading, error: Int) -> Bool {
 }
 
 fn is_interrupted(settings: Settings, a: Reading, b: Reading) -> Bool {
-  a.quality != b.quality or b.time > i128(a.time) + settings.max_gap
+  (a.quality, a.is_missing) != (b.quality, b.is_missing) or b.time > i128(a.time) + settings.max_gap
 }
 
 fn must_keep_both(settings: Settings, a: Reading, b: Reading) -> Bool {
   if is_interrupted(settings, a, b) or a.pumps != b.pumps { return true }
-  a.quality is not :missing
+  not a.is_missing
     and a.level != b.level
     and settings.warnings.any(
       warning => min(a.level, b.level) <= warning.level <= max(a.level, b.level)
@@ -63,7 +63,7 @@ fn model(settings: Settings, readings: [Reading]) -> Outcome {
   while start < readings.size - 1 {
     end = furthest(settings, readings, start)
     (from, to) = (readings[start], readings[end])
-    is_joined = to.quality is not :missing and not is_interrupted(settings, readings[end - 1], to)
+    is_joined = not to.is_missing and not is_interrupted(settings, readings[end - 1], to)
     outcome.points.push(Point { reading: to, is_joined })
     if is_joined {
       for reading in readings[start..end] {
@@ -98,7 +98,8 @@ fn canal_readings(edit rng: random.Rng, count: Size) -> List<Reading> {
   for _ in 0..count {
     if rng.chance(0.03) { drift = rng.below(21) - 10 }
     if rng.chance(0.01) { reading.pumps = u32(rng.below(4)) }
-    if rng.chance(0.02) { reading.quality = Quality.all[rng.below(3)] }
+    if rng.chance(0.01) { reading.quality = u32(rng.below(3)) }
+    if rng.chance(0.02) { reading.is_missing = rng.chance(0.3) }
     tenths += drift
     reading.time += 1 + rng.below(if rng.chance(0.03) { 6 } else { 2 })
     reading.level = i32(tenths / 10 + rng.below(2 * noise + 1) - noise)
