@@ -1,0 +1,125 @@
+// A stand-in for the water authority's daemon. It polls standard input, where each line is
+//
+//     GAUGE TIME LEVEL QUALITY PUMPS
+//
+// with "-" for a missing level, and it stores the kept points on standard output.
+
+#include "thinner.h"
+
+#include <errno.h>
+#include <inttypes.h>
+#include <stdio.h>
+#include <stdlib.h>
+#include <string.h>
+
+// Levels are in millimeters above NAP, and times are in seconds.
+static thinner_Warning schie_warnings[] = {
+  {.level = -300, .margin = 20, .tolerance = 1},
+  {.level = -550, .margin = 20, .tolerance = 1},
+};
+
+typedef struct {
+  const char *name;
+  thinner_Settings settings;
+  thinner_Gauge gauge;
+} Station;
+
+static Station stations[] = {
+  {.name = "schie",
+   .settings = {.tolerance = 5,
+                .warnings = {.data = schie_warnings, .size = 2},
+                .max_gap = 5,
+                .max_pending = 3600}},
+  {.name = "vliet", .settings = {.tolerance = 10, .max_gap = 5, .max_pending = 3600}},
+};
+
+enum { station_count = sizeof stations / sizeof stations[0] };
+
+static const char blanks[] = " \t\r\n";
+
+static bool parse_number(const char *word, int64_t low, int64_t high, int64_t *number) {
+  if (!word) return false;
+  char *end;
+  errno = 0;
+  *number = strtoll(word, &end, 10);
+  return errno == 0 && *end == '\0' && low <= *number && *number <= high;
+}
+
+// Returns the line's station, or NULL if the line is malformed or names none.
+static Station *parse_line(char *line, thinner_Reading *reading) {
+  const char *words[6];
+  for (int i = 0; i < 6; i++) words[i] = strtok(i == 0 ? line : NULL, blanks);
+
+  int64_t time, level = 0, quality, pumps;
+  bool is_missing = words[2] && strcmp(words[2], "-") == 0;
+  bool is_valid = parse_number(words[1], INT64_MIN, INT64_MAX, &time) &&
+                  (is_missing || parse_number(words[2], INT32_MIN, INT32_MAX, &level)) &&
+                  parse_number(words[3], 0, UINT32_MAX, &quality) &&
+                  parse_number(words[4], 0, UINT32_MAX, &pumps) && !words[5];
+  if (!is_valid) return NULL;
+
+  *reading = (thinner_Reading){
+    .time = time, .level = level, .quality = quality, .pumps = pumps, .is_missing = is_missing};
+  for (int i = 0; i < station_count; i++) {
+    if (strcmp(words[0], stations[i].name) == 0) return &stations[i];
+  }
+  return NULL;
+}
+
+// Stores the points, and frees their list.
+static void store(const Station *station, thinner_PointList points) {
+  for (size_t i = 0; i < points.size; i++) {
+    const thinner_Reading *reading = &points.data[i].reading;
+    char level[12] = "-";
+    if (!reading->is_missing) snprintf(level, sizeof level, "%" PRId32, reading->level);
+    printf("%s %" PRId64 " %s %" PRIu32 " %" PRIu32 " %s\n", station->name, reading->time, level,
+           reading->quality, reading->pumps, points.data[i].is_joined ? "line" : "move");
+  }
+  if (points.size > 0) fflush(stdout);
+  thinner_drop_PointList(&points);
+}
+
+// Returns why the line was refused, or NULL if it wasn't.
+static const char *take_line(char *line) {
+  thinner_Reading reading;
+  Station *station = parse_line(line, &reading);
+  if (!station) return "not a reading of a known gauge";
+
+  thinner_PointListOrOutOfOrder result = thinner_Gauge_push(&station->gauge, &reading);
+  if (result.kind != thinner_PointListOrOutOfOrder_ok) return "not later than the reading before";
+  store(station, result.ok);
+  return NULL;
+}
+
+static void shut_down(Station *station) {
+  store(station, thinner_Gauge_flush(&station->gauge));
+  int64_t error = thinner_Gauge_largest_error_thousandths(&station->gauge);
+  printf("# %s: largest error %" PRId64 ".%03" PRId64 " mm\n", station->name, error / 1000,
+         error % 1000);
+  thinner_drop_Gauge(&station->gauge);
+}
+
+int main(void) {
+  for (int i = 0; i < station_count; i++) {
+    thinner_Gauge_new(&stations[i].settings, &stations[i].gauge);
+  }
+
+  int status = EXIT_SUCCESS;
+  char *line = NULL;
+  size_t capacity = 0;
+  for (size_t number = 1; getline(&line, &capacity, stdin) != -1; number++) {
+    const char *refusal = take_line(line);
+    if (refusal) {
+      fprintf(stderr, "line %zu: %s\n", number, refusal);
+      status = EXIT_FAILURE;
+    }
+  }
+  free(line);
+
+  for (int i = 0; i < station_count; i++) shut_down(&stations[i]);
+  if (fflush(stdout) != 0 || ferror(stdout) || ferror(stdin)) {
+    fputs("couldn't read all the readings, or store all the points\n", stderr);
+    status = EXIT_FAILURE;
+  }
+  return status;
+}

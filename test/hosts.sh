@@ -1,0 +1,53 @@
+#!/bin/sh
+# Builds the library for C, and tests it through the callers in hosts/c.
+set -e
+
+stet build --lib c thinner.stet -o dist/c
+compile() {
+  cc -O2 -Wall -Wextra -Werror -iquote dist/c "hosts/c/$1.c" dist/c/libthinner.a -o "dist/$1"
+}
+
+compile daemon
+dist/daemon < hosts/c/sample.txt > dist/stored.txt
+diff - dist/stored.txt <<'END'
+schie 0 -340 0 0 move
+vliet 0 -420 0 0 move
+schie 9 -303 0 0 line
+schie 10 -299 0 0 line
+schie 13 -293 0 0 line
+schie 14 -293 0 1 line
+schie 17 -296 0 1 line
+schie 18 - 0 1 move
+schie 21 - 0 1 move
+schie 22 -310 1 1 move
+vliet 4 -419 0 0 line
+vliet 23 -419 0 0 move
+schie 24 -313 1 1 line
+schie 25 -314 0 1 move
+schie 27 -317 0 1 line
+# schie: largest error 0.889 mm
+vliet 27 -423 0 0 line
+# vliet: largest error 4.000 mm
+END
+
+# Bad lines are reported, and the good ones around them are still stored.
+status=0
+dist/daemon > dist/stored.txt 2>&1 <<'END' || status=$?
+vliet 5 1 0 0
+vliet 5 2 0 0
+vliet 6 2147483648 0 0
+amstel 6 1 0 0
+
+vliet 6 3 0 0
+END
+test "$status" = 1
+diff - dist/stored.txt <<'END'
+vliet 5 1 0 0 move
+line 2: not later than the reading before
+line 3: not a reading of a known gauge
+line 4: not a reading of a known gauge
+line 5: not a reading of a known gauge
+# schie: largest error 0.000 mm
+vliet 6 3 0 0 line
+# vliet: largest error 0.000 mm
+END
