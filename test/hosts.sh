@@ -51,3 +51,6 @@ line 5: not a reading of a known gauge
 vliet 6 3 0 0 line
 # vliet: largest error 0.000 mm
 END
+
+compile year_test
+dist/year_test
