@@ -22,3 +22,19 @@ pub data Point {
   // Whether to draw a line to here from the point before.
   is_joined: Bool,
 }
+
+pub spec fn is_in_order(readings: [Reading]) -> Bool {
+  every i in 0..readings.size {
+    every j in i + 1..readings.size { readings[i].time < readings[j].time }
+  }
+}
+
+// Whether the line from `from` to `to` passes within so many thousandths of a unit of `reading`.
+// Both sides are multiplied by the line's duration, so nothing is rounded.
+pub spec fn passes_within(from: Reading, to: Reading, reading: Reading, thousandths: Int) -> Bool {
+  opaque
+  duration = to.time - from.time
+  drawn = (to.level - from.level) * (reading.time - from.time)
+  measured = (reading.level - from.level) * duration
+  -thousandths * duration <= (drawn - measured) * 1000 <= thousandths * duration
+}

@@ -1,6 +1,6 @@
 // A gauge's settings, and what they ask of its readings.
 
-import ./reading { Reading }
+import ./reading { Reading, passes_within }
 
 // A level that matters, for high water or for low.
 pub data Warning {
@@ -82,4 +82,9 @@ pub fn Settings.is_event(self, before: Reading, after: Reading) -> Bool {
     or before.pumps != after.pumps
     or (after.has_level()
       and @warnings.any(warning => warning.is_crossed(before.level, after.level)))
+}
+
+// Whether the line from `from` to `to` is within the tolerance that applies to `reading`.
+pub spec fn Settings.tolerates(self, from: Reading, to: Reading, reading: Reading) -> Bool {
+  passes_within(from, to, reading, @tolerance_for(reading) * 1000)
 }

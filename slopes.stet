@@ -1,6 +1,6 @@
 // Slopes as exact fractions, so that no rounding can let a line out of its tolerance.
 
-import ./reading { Reading }
+import ./reading { Reading, passes_within }
 
 // A difference between two levels, give or take a tolerance, is smaller than this.
 const max_rise = 1 << 33
@@ -30,6 +30,7 @@ pub fn SlopeRange.all() -> SlopeRange {
 // The slopes of the lines that start at `from` and pass within `tolerance` of `reading`.
 pub fn SlopeRange.around(from: Reading, reading: Reading, tolerance: u32) -> SlopeRange {
   require from.time < reading.time
+  claim result.stays_near(from, reading, tolerance)
 
   exact = Slope.between(from, reading)
   SlopeRange {
@@ -49,4 +50,36 @@ pub fn SlopeRange.intersection(self, other: SlopeRange) -> SlopeRange {
     low: if @low.is_at_most(other.low) { other.low } else { @low },
     high: if other.high.is_at_most(@high) { other.high } else { @high },
   }
+}
+
+// Whether every line from `from` with one of these slopes passes within `tolerance` of `reading`.
+pub spec fn SlopeRange.stays_near(self, from: Reading, reading: Reading, tolerance: Int) -> Bool {
+  opaque
+  (rise, run) = (reading.level - from.level, reading.time - from.time)
+  run > 0
+    and (rise - tolerance) * @low.run <= @low.rise * run
+    and @high.rise * run <= (rise + tolerance) * @high.run
+}
+
+pub proof fn intersection_stays_near(
+  a: SlopeRange,
+  b: SlopeRange,
+  from: Reading,
+  reading: Reading,
+  tolerance: Int,
+) {
+  require a.stays_near(from, reading, tolerance) or b.stays_near(from, reading, tolerance)
+  claim a.intersection(b).stays_near(from, reading, tolerance)
+}
+
+pub proof fn line_stays_near(
+  slopes: SlopeRange,
+  from: Reading,
+  to: Reading,
+  reading: Reading,
+  tolerance: Int,
+) {
+  require from.time < to.time and slopes.has(Slope.between(from, to))
+  require slopes.stays_near(from, reading, tolerance)
+  claim passes_within(from, to, reading, tolerance * 1000)
 }

@@ -1,7 +1,10 @@
 // Thins a stream of water levels to the few readings that are needed to redraw it.
+//
+// The rules that the points follow are the claims on Trend. The claims here say that a gauge's
+// trend has exactly the readings that were pushed, and the points that were returned.
 
 import ./fan { Fan }
-import ./reading { Point, Reading }
+import ./reading { Point, Reading, is_in_order }
 import ./settings { Settings }
 import ./trend { Trend }
 
@@ -10,29 +13,38 @@ pub data OutOfOrder { latest: Int }
 
 // One gauge's state.
 pub type Gauge {
-  settings: Settings,
+  trend: Trend,
   // The last reading that was kept, and then the pending ones.
   run: List<Reading> = [],
   fan: Fan,
-  trend: Trend,
 }
+  claim is_in_order(@run) and @run.first() == @trend.readings.last()
+  claim if @run.is_empty() { @fan == Fan.new() } else { @fan.describes(@run, @trend.settings) }
+  claim every method { identical(@trend.settings, old @trend.settings) }
+
+spec fn Gauge.pending(self) -> [Reading] {
+  if @run.is_empty() { [] } else { @run[1..] }
+}
+
+spec fn Gauge.pushed(self) -> [Reading] { @trend.readings + @pending() }
 
 // Makes a gauge, with its own copy of the settings.
 export fn Gauge.new(settings: Settings) -> Gauge {
-  Gauge { settings, fan: Fan.new(), trend: Trend.new() }
+  claim result.trend.settings == settings and result.pushed().is_empty()
+
+  Gauge { trend: Trend.new(settings), fan: Fan.new() }
 }
 
 // Takes the next reading, and returns the points to store, oldest first. Usually there are none.
 export fn Gauge.push(edit self, reading: Reading) -> List<Point> fails OutOfOrder {
-  previous = @run.last() else return [@restart(reading, is_joined: false)]
-  if reading.time <= previous.time { fail OutOfOrder { latest: previous.time } }
+  claim fails == ((old self).pushed().last() is some(latest) and reading.time <= latest.time)
+  claim if fails { identical(self, old self) }
+  claim if succeeds { @pushed() == (old self).pushed() + [reading] }
+  claim if succeeds { @trend.points == old @trend.points + result }
 
-  if @settings.is_event(previous, reading) {
-    is_joined = reading.has_level() and not @settings.is_break(previous, reading)
-    var points = @flush()
-    points.push(@restart(reading, is_joined))
-    return points
-  }
+  previous = @run.last() else return @keep(reading)
+  if reading.time <= previous.time { fail OutOfOrder { latest: previous.time } }
+  if @trend.settings.is_event(previous, reading) { return @keep(reading) }
 
   @run.push(reading)
   @settle(is_final: false)
@@ -40,24 +52,47 @@ export fn Gauge.push(edit self, reading: Reading) -> List<Point> fails OutOfOrde
 
 // Returns the points that cover all the pending readings. Call it before dropping the gauge, or
 // whenever storage has to be up to date. Later readings carry on from the last point.
-export fn Gauge.flush(edit self) -> List<Point> { @settle(is_final: true) }
+export fn Gauge.flush(edit self) -> List<Point> {
+  claim @trend.readings == (old self).pushed() and @pending().is_empty()
+  claim @trend.points == old @trend.points + result
+
+  @settle(is_final: true)
+}
 
 // The furthest that any line so far passes above or below a reading, in thousandths of a level's
 // unit, rounded up. Pending readings don't count until a line covers them.
 export fn Gauge.largest_error_thousandths(self) -> Int { @trend.largest_error }
 
-// Keeps a reading, and starts a new run from it.
-fn Gauge.restart(edit self, reading: Reading, is_joined: Bool) -> Point {
+// Keeps a new reading and the one before it, and starts a new run.
+fn Gauge.keep(edit self, reading: Reading) -> List<Point> {
+  proved require if @pushed().last() is some(latest) { latest.time < reading.time }
+  claim @trend.readings == (old self).pushed() + [reading] and @pending().is_empty()
+  claim @trend.points == old @trend.points + result
+
+  var points = @flush()
+  points.push(@trend.step(@run.last(), reading))
   @run = [reading]
-  Point { reading, is_joined }
+  points
 }
 
 // Keeps the end of each line that can't get longer. If `is_final`, none can.
 fn Gauge.settle(edit self, is_final: Bool) -> List<Point> {
+  claim @pushed() == (old self).pushed()
+  claim @trend.points == old @trend.points + result
+  claim if is_final { @pending().is_empty() }
+
+  if @run.is_empty() { return [] }
+
   var points = List<Point>(), start = 0
   while start < @run.size - 1 {
+    invariant 0 <= start < @run.size and @trend.readings.last() == @run[start]
+    invariant identical(@trend.settings, old @trend.settings)
+    invariant @fan.describes(@run[start..], @trend.settings)
+    invariant @trend.readings == old @trend.readings + @run[1..start + 1]
+    invariant @trend.points == old @trend.points + points
+
     rest = @run[start..]
-    is_over = @fan.advance(rest, @settings)
+    is_over = @fan.advance(rest, @trend.settings)
     if not is_over and not is_final { break }
 
     points.push(@trend.span(rest[..@fan.end + 1]))

@@ -1,19 +1,71 @@
 // Makes the points of a redrawn trend, and measures how far it strays from the readings.
 
-import ./reading { Point, Reading }
+import ./reading { Point, Reading, is_in_order }
+import ./settings { Settings }
 
 pub type Trend {
   // In thousandths of a level's unit, rounded up.
   pub readonly largest_error: Int = 0,
+  pub readonly settings: Settings,
+  // Every reading that has been kept or dropped so far, and every point that was made.
+  pub readonly readings: ProofOnly<List<Reading>> = proof_only([]),
+  pub readonly points: ProofOnly<List<Point>> = proof_only([]),
+}
+  // **Real points.** The points are readings, in order, from the first reading to the last.
+  claim is_in_order(@readings)
+  claim every point in @points { @readings.has(point.reading) }
+  claim every i in 1..@points.size { @points[i - 1].reading.time < @points[i].reading.time }
+  claim @points.is_empty() == @readings.is_empty()
+  claim if not @points.is_empty() and not @readings.is_empty() {
+    @points[0].reading == @readings[0]
+      and @points[@points.size - 1].reading == @readings[@readings.size - 1]
+  }
+  // **Tolerance.** A line is within the applicable tolerance of each reading along it.
+  claim every i in 1..@points.size {
+    every reading in @readings {
+      if is_between(@points[i - 1], reading, @points[i]) {
+        @settings.tolerates(@points[i - 1].reading, @points[i].reading, reading)
+      }
+    }
+  }
+
+spec fn is_between(from: Point, reading: Reading, to: Point) -> Bool {
+  from.reading.time <= reading.time <= to.reading.time
 }
 
-pub fn Trend.new() -> Trend { Trend {} }
+pub fn Trend.new(settings: Settings) -> Trend { Trend { settings } }
+
+// Keeps the reading that comes straight after `previous`, which is already kept.
+pub fn Trend.step(edit self, previous: Reading?, reading: Reading) -> Point {
+  proved require previous == @readings.last()
+  proved require if previous is some(before) { before.time < reading.time }
+  claim @readings == old @readings + [reading] and @points == old @points + [result]
+  claim @settings == old @settings
+
+  is_joined =
+    previous is some(before) and reading.has_level() and not @settings.is_break(before, reading)
+  point = Point { reading, is_joined }
+  @readings = proof_only(@readings + [reading])
+  @points = proof_only(@points + [point])
+  point
+}
 
 // Drops the readings between the first of `run`, which is already kept, and its last.
 pub fn Trend.span(edit self, run: [Reading]) -> Point {
+  proved require run.size >= 2 and is_in_order(run) and @readings.last() == run[0]
+  proved require every i in 1..run.size - 1 {
+    @settings.tolerates(run[0], run[run.size - 1], run[i])
+  }
+
+  claim @readings == old @readings + run[1..] and @points == old @points + [result]
+  claim @settings == old @settings
+
   reading = run[run.size - 1]
   if reading.has_level() { @largest_error = max(@largest_error, line_error(run)) }
-  Point { reading, is_joined: reading.has_level() }
+  point = Point { reading, is_joined: reading.has_level() }
+  @readings = proof_only(@readings + run[1..])
+  @points = proof_only(@points + [point])
+  point
 }
 
 // The largest error of the line from the first of `run` to its last.
