@@ -78,10 +78,18 @@ pub fn Settings.is_event(self, before: Reading, after: Reading) -> Bool {
     }
   }
 
+  // Nor does a pump switch, an outage or a change of quality go unnoticed.
+  claim result or after == Reading { ..before, time: after.time, level: after.level }
+  claim result or after.time <= before.time + @max_gap
+
   @is_break(before, after)
     or before.pumps != after.pumps
     or (after.has_level()
       and @warnings.any(warning => warning.is_crossed(before.level, after.level)))
+}
+
+pub spec fn Settings.is_uneventful(self, run: [Reading]) -> Bool {
+  every i in 1..run.size { not @is_event(run[i - 1], run[i]) }
 }
 
 // Whether the line from `from` to `to` is within the tolerance that applies to `reading`.

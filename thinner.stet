@@ -19,6 +19,7 @@ pub type Gauge {
   fan: Fan,
 }
   claim is_in_order(@run) and @run.first() == @trend.readings.last()
+  claim @trend.settings.is_uneventful(@run)
   claim if @run.is_empty() { @fan == Fan.new() } else { @fan.describes(@run, @trend.settings) }
   claim every method { identical(@trend.settings, old @trend.settings) }
 
@@ -41,6 +42,13 @@ export fn Gauge.push(edit self, reading: Reading) -> List<Point> fails OutOfOrde
   claim if fails { identical(self, old self) }
   claim if succeeds { @pushed() == (old self).pushed() + [reading] }
   claim if succeeds { @trend.points == old @trend.points + result }
+
+  // **Events.** An event is never held back.
+  claim if succeeds
+      and (old self).pushed().last() is some(latest)
+      and @trend.settings.is_event(latest, reading) {
+    @pending().is_empty()
+  }
 
   previous = @run.last() else return @keep(reading)
   if reading.time <= previous.time { fail OutOfOrder { latest: previous.time } }

@@ -28,6 +28,40 @@ pub type Trend {
       }
     }
   }
+  // **Coverage.** A reading that has a level is only dropped where a line is drawn.
+  claim every i in 1..@points.size {
+    every reading in @readings {
+      if @points[i - 1].reading.time < reading.time < @points[i].reading.time {
+        @points[i].is_joined or reading.is_missing
+      }
+    }
+  }
+  // **No bridges.** The readings along a line all have a level, and the same quality.
+  claim every i in 1..@points.size {
+    every reading in @readings {
+      if @points[i].is_joined and is_between(@points[i - 1], reading, @points[i]) {
+        not reading.is_missing and reading.quality == @points[i].reading.quality
+      }
+    }
+  }
+  // **No bridges.** There's no silence along a line, and no line comes before the first point.
+  claim every i in 1..@points.size {
+    every j in 1..@readings.size {
+      if @points[i].is_joined
+          and @points[i - 1].reading.time < @readings[j].time <= @points[i].reading.time {
+        @readings[j].time - @readings[j - 1].time <= @settings.max_gap
+      }
+    }
+  }
+  claim if @points.first() is some(first) { not first.is_joined }
+  // **Events.** The readings on both sides of each event are kept.
+  claim every j in 1..@readings.size {
+    if @settings.is_event(@readings[j - 1], @readings[j]) {
+      any i in 1..@points.size {
+        @points[i - 1].reading == @readings[j - 1] and @points[i].reading == @readings[j]
+      }
+    }
+  }
 
 spec fn is_between(from: Point, reading: Reading, to: Point) -> Bool {
   from.reading.time <= reading.time <= to.reading.time
@@ -53,6 +87,7 @@ pub fn Trend.step(edit self, previous: Reading?, reading: Reading) -> Point {
 // Drops the readings between the first of `run`, which is already kept, and its last.
 pub fn Trend.span(edit self, run: [Reading]) -> Point {
   proved require run.size >= 2 and is_in_order(run) and @readings.last() == run[0]
+  proved require @settings.is_uneventful(run)
   proved require every i in 1..run.size - 1 {
     @settings.tolerates(run[0], run[run.size - 1], run[i])
   }
