@@ -38,3 +38,16 @@ pub spec fn passes_within(from: Reading, to: Reading, reading: Reading, thousand
   measured = (reading.level - from.level) * duration
   -thousandths * duration <= (drawn - measured) * 1000 <= thousandths * duration
 }
+
+pub proof fn larger_bound_holds(
+  from: Reading,
+  to: Reading,
+  reading: Reading,
+  small: Int,
+  large: Int,
+) {
+  about passes_within(from, to, reading, small), passes_within(from, to, reading, large)
+  claim if from.time < to.time and small <= large and passes_within(from, to, reading, small) {
+    passes_within(from, to, reading, large)
+  }
+}

@@ -69,7 +69,11 @@ export fn Gauge.flush(edit self) -> List<Point> {
 
 // The furthest that any line so far passes above or below a reading, in thousandths of a level's
 // unit, rounded up. Pending readings don't count until a line covers them.
-export fn Gauge.largest_error_thousandths(self) -> Int { @trend.largest_error }
+export fn Gauge.largest_error_thousandths(self) -> Int {
+  claim result == @trend.largest_error
+
+  @trend.largest_error
+}
 
 // Keeps a new reading and the one before it, and starts a new run.
 fn Gauge.keep(edit self, reading: Reading) -> List<Point> {

@@ -1,6 +1,6 @@
 // Makes the points of a redrawn trend, and measures how far it strays from the readings.
 
-import ./reading { Point, Reading, is_in_order }
+import ./reading { Point, Reading, is_in_order, passes_within }
 import ./settings { Settings }
 
 pub type Trend {
@@ -62,6 +62,28 @@ pub type Trend {
       }
     }
   }
+  // **Error.** No line is further than `largest_error` from a reading along it.
+  claim every i in 1..@points.size {
+    every reading in @readings {
+      if @points[i].is_joined and is_between(@points[i - 1], reading, @points[i]) {
+        passes_within(@points[i - 1].reading, @points[i].reading, reading, @largest_error)
+      }
+    }
+  }
+  // **Error.** No smaller number would do.
+  claim @largest_error >= 0
+  claim @largest_error == 0 or any i in 1..@points.size {
+    any reading in @readings {
+      @points[i].is_joined
+        and is_between(@points[i - 1], reading, @points[i])
+        and not passes_within(
+          @points[i - 1].reading,
+          @points[i].reading,
+          reading,
+          @largest_error - 1,
+        )
+    }
+  }
 
 spec fn is_between(from: Point, reading: Reading, to: Point) -> Bool {
   from.reading.time <= reading.time <= to.reading.time
@@ -105,6 +127,12 @@ pub fn Trend.span(edit self, run: [Reading]) -> Point {
 
 // The largest error of the line from the first of `run` to its last.
 fn line_error(run: [Reading]) -> Int {
+  proved require run.size >= 2 and is_in_order(run)
+  claim every reading in run { passes_within(run[0], run[run.size - 1], reading, result) }
+  claim any reading in run {
+    not passes_within(run[0], run[run.size - 1], reading, result - 1)
+  }
+
   (from, to) = (run[0], run[run.size - 1])
   (rise, duration) = (i128(to.level) - from.level, i128(to.time) - from.time)
 
