@@ -24,17 +24,21 @@ pub spec fn Fan.describes(self, run: [Reading], settings: Settings) -> Bool {
     and every i in 1..@end { settings.tolerates(run[0], run[@end], run[i]) }
 }
 
+pub spec fn Fan.has_room(self, settings: Settings) -> Bool { @seen <= max(settings.max_pending, 1) }
+
 pub fn Fan.new() -> Fan { Fan { seen: 1, slopes: SlopeRange.all(), end: 0 } }
 
 // Looks at the readings that it hasn't seen yet. Returns true once the search is over, because no
 // slope remains or too many readings are pending.
 pub fn Fan.advance(edit self, run: [Reading], settings: Settings) -> Bool {
-  proved require is_in_order(run) and @describes(run, settings)
+  proved require is_in_order(run) and @describes(run, settings) and @has_room(settings)
   claim @describes(run, settings)
   claim run.size == 1 or @end > 0
+  claim result or (@seen == run.size and @has_room(settings))
 
   while @seen < run.size {
-    invariant @describes(run, settings)
+    decreases run.size - @seen
+    invariant @describes(run, settings) and @has_room(settings)
 
     @narrow(run, settings)
     if @slopes.is_empty() or @seen > settings.max_pending { return true }

@@ -3,6 +3,9 @@
 // The rules that the points follow are the claims on Trend. The claims here say that a gauge's
 // trend has exactly the readings that were pushed, and the points that were returned.
 
+// A panic would abort the daemon.
+must not panic
+
 import ./fan { Fan }
 import ./reading { Point, Reading, is_in_order }
 import ./settings { Settings }
@@ -21,6 +24,7 @@ pub type Gauge {
   claim is_in_order(@run) and @run.first() == @trend.readings.last()
   claim @trend.settings.is_uneventful(@run)
   claim if @run.is_empty() { @fan == Fan.new() } else { @fan.describes(@run, @trend.settings) }
+  claim @fan.has_room(@trend.settings)
   claim every method { identical(@trend.settings, old @trend.settings) }
 
 spec fn Gauge.pending(self) -> [Reading] {
@@ -42,6 +46,8 @@ export fn Gauge.push(edit self, reading: Reading) -> List<Point> fails OutOfOrde
   claim if fails { identical(self, old self) }
   claim if succeeds { @pushed() == (old self).pushed() + [reading] }
   claim if succeeds { @trend.points == old @trend.points + result }
+  claim if succeeds { @pending().size < max(@trend.settings.max_pending, 1) }
+  claim terminates
 
   // **Events.** An event is never held back.
   claim if succeeds
@@ -63,6 +69,7 @@ export fn Gauge.push(edit self, reading: Reading) -> List<Point> fails OutOfOrde
 export fn Gauge.flush(edit self) -> List<Point> {
   claim @trend.readings == (old self).pushed() and @pending().is_empty()
   claim @trend.points == old @trend.points + result
+  claim terminates
 
   @settle(is_final: true)
 }
@@ -92,11 +99,14 @@ fn Gauge.settle(edit self, is_final: Bool) -> List<Point> {
   claim @pushed() == (old self).pushed()
   claim @trend.points == old @trend.points + result
   claim if is_final { @pending().is_empty() }
+  claim @pending().size < max(@trend.settings.max_pending, 1)
 
   if @run.is_empty() { return [] }
 
   var points = List<Point>(), start = 0
   while start < @run.size - 1 {
+    decreases @run.size - start
+    invariant @fan.has_room(@trend.settings)
     invariant 0 <= start < @run.size and @trend.readings.last() == @run[start]
     invariant identical(@trend.settings, old @trend.settings)
     invariant @fan.describes(@run[start..], @trend.settings)
