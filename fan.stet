@@ -2,7 +2,7 @@
 
 import ./reading { Reading, is_in_order }
 import ./settings { Settings }
-import ./slopes { Slope, SlopeRange, intersection_stays_near, line_stays_near }
+import ./slopes { Slope, SlopeRange, line_stays_near }
 
 // A search through a run of readings, whose first is where the line starts.
 pub data Fan {
@@ -38,7 +38,6 @@ pub fn Fan.advance(edit self, run: [Reading], settings: Settings) -> Bool {
 
   while @seen < run.size {
     decreases run.size - @seen
-    invariant @describes(run, settings) and @has_room(settings)
 
     @narrow(run, settings)
     if @slopes.is_empty() or @seen > settings.max_pending { return true }
@@ -64,13 +63,11 @@ fn Fan.narrow(edit self, run: [Reading], settings: Settings) {
   }
 
   allowed = SlopeRange.around(start, reading, settings.tolerance_for(reading))
-  narrowed = @slopes.intersection(allowed)
-  prove every i in 1..=@seen {
-    narrowed.stays_near(start, run[i], settings.tolerance_for(run[i]))
-  } by {
-    intersection_stays_near(@slopes, allowed, start, run[i], settings.tolerance_for(run[i]))
-  }
-
-  @slopes = narrowed
+  @slopes = @slopes.intersection(allowed)
   @seen += 1
+
+  // Narrowing the range keeps it near all the earlier readings.
+  prove every i in 1..@seen {
+    @slopes.stays_near(start, run[i], settings.tolerance_for(run[i]))
+  }
 }

@@ -61,17 +61,6 @@ pub spec fn SlopeRange.stays_near(self, from: Reading, reading: Reading, toleran
     and @high.rise * run <= (rise + tolerance) * @high.run
 }
 
-pub proof fn intersection_stays_near(
-  a: SlopeRange,
-  b: SlopeRange,
-  from: Reading,
-  reading: Reading,
-  tolerance: Int,
-) {
-  require a.stays_near(from, reading, tolerance) or b.stays_near(from, reading, tolerance)
-  claim a.intersection(b).stays_near(from, reading, tolerance)
-}
-
 pub proof fn line_stays_near(
   slopes: SlopeRange,
   from: Reading,

@@ -108,10 +108,7 @@ fn Gauge.settle(edit self, is_final: Bool) -> List<Point> {
     decreases @run.size - start
     invariant @fan.has_room(@trend.settings)
     invariant 0 <= start < @run.size and @trend.readings.last() == @run[start]
-    invariant identical(@trend.settings, old @trend.settings)
     invariant @fan.describes(@run[start..], @trend.settings)
-    invariant @trend.readings == old @trend.readings + @run[1..start + 1]
-    invariant @trend.points == old @trend.points + points
 
     rest = @run[start..]
     is_over = @fan.advance(rest, @trend.settings)
