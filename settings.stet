@@ -82,6 +82,14 @@ pub fn Settings.is_event(self, before: Reading, after: Reading) -> Bool {
   claim result or after == Reading { ..before, time: after.time, level: after.level }
   claim result or after.time <= before.time + @max_gap
 
+  // Nothing else is an event.
+  claim not result
+    or after != Reading { ..before, time: after.time, level: after.level }
+    or after.time > before.time + @max_gap
+    or (after.has_level() and before.level != after.level and any warning in @warnings {
+      min(before.level, after.level) <= warning.level <= max(before.level, after.level)
+    })
+
   @is_break(before, after)
     or before.pumps != after.pumps
     or (after.has_level()
