@@ -36,7 +36,7 @@ const unlimited_tolerance = u32.max_value()
 
 pub fn Settings.tolerance_for(self, reading: Reading) -> u32 {
   // It's the smallest of the tolerances that apply.
-  claim if reading.has_level() {
+  claim if not reading.is_missing {
     result <= @tolerance and every warning in @warnings {
       if -warning.margin <= reading.level - warning.level <= warning.margin {
         result <= warning.tolerance
@@ -71,7 +71,7 @@ pub fn Settings.is_break(self, before: Reading, after: Reading) -> Bool {
 pub fn Settings.is_event(self, before: Reading, after: Reading) -> Bool {
   // The water never reaches, passes or leaves a warning level unnoticed.
   claim every warning in @warnings {
-    if after.has_level()
+    if not after.is_missing
         and before.level != after.level
         and min(before.level, after.level) <= warning.level <= max(before.level, after.level) {
       result
@@ -86,7 +86,7 @@ pub fn Settings.is_event(self, before: Reading, after: Reading) -> Bool {
   claim not result
     or after != Reading { ..before, time: after.time, level: after.level }
     or after.time > before.time + @max_gap
-    or (after.has_level() and before.level != after.level and any warning in @warnings {
+    or (not after.is_missing and before.level != after.level and any warning in @warnings {
       min(before.level, after.level) <= warning.level <= max(before.level, after.level)
     })
 
