@@ -43,6 +43,10 @@ export fn Gauge.new(settings: Settings) -> Gauge {
 // Takes the next reading, and returns the points to store, oldest first. Usually there are none.
 export fn Gauge.push(edit self, reading: Reading) -> List<Point> fails OutOfOrder {
   claim fails == ((old self).pushed().last() is some(latest) and reading.time <= latest.time)
+  claim if (old self).pushed().last() is some(latest) and reading.time <= latest.time {
+    fails OutOfOrder { latest: latest.time }
+  }
+
   claim if fails { identical(self, old self) }
   claim if succeeds { @pushed() == (old self).pushed() + [reading] }
   claim if succeeds { @trend.points == old @trend.points + result }
