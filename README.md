@@ -78,7 +78,8 @@ For any settings, and any sequence of pushes and flushes:
 - The readings on both sides of a crossing, a pump switch, a change of quality, or the start or end of an outage are kept. They've been returned by the time that the second has been pushed.
 - The points are readings that were pushed, each given once, in order of time. After a flush they run from the first reading to the last.
 - The reported error is the largest vertical distance between a line and a reading along it, rounded up to a thousandth of a unit.
-- A reading is refused exactly when it isn't later than the last accepted one, and that changes nothing.
+- A reading is refused exactly when it isn't later than the last accepted one. The refusal's `latest` is that one's time, and nothing changes.
+- A gauge keeps the settings that it was made with. The released header lists this as proved under `push` and under `flush`. It lists the same rule for `every method` as not proved, though `stet prove` does prove it of each method.
 - Between calls, no more than `max_pending` readings wait. Every push and flush ends, and no call panics.
 
 The rules are the claims in [trend.stet](trend.stet) and [settings.stet](settings.stet), and [thinner.stet](thinner.stet) ties them to the calls.

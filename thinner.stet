@@ -25,6 +25,8 @@ pub type Gauge {
   claim @trend.settings.is_uneventful(@run)
   claim if @run.is_empty() { @fan == Fan.new() } else { @fan.describes(@run, @trend.settings) }
   claim @fan.has_room(@trend.settings)
+  // **Settings.** This is proved of each method. The C header lists it as not proved, so `push`
+  // and `flush`, the only exports that edit a gauge, each claim it again.
   claim every method { identical(@trend.settings, old @trend.settings) }
 
 spec fn Gauge.pending(self) -> [Reading] {
@@ -51,6 +53,7 @@ export fn Gauge.push(edit self, reading: Reading) -> List<Point> fails OutOfOrde
   claim if succeeds { @pushed() == (old self).pushed() + [reading] }
   claim if succeeds { @trend.points == old @trend.points + result }
   claim if succeeds { @pending().size < max(@trend.settings.max_pending, 1) }
+  claim identical(@trend.settings, old @trend.settings)
   claim terminates
 
   // **Events.** An event is never held back.
@@ -73,6 +76,7 @@ export fn Gauge.push(edit self, reading: Reading) -> List<Point> fails OutOfOrde
 export fn Gauge.flush(edit self) -> List<Point> {
   claim @trend.readings == (old self).pushed() and @pending().is_empty()
   claim @trend.points == old @trend.points + result
+  claim identical(@trend.settings, old @trend.settings)
   claim terminates
 
   @settle(is_final: true)
