@@ -74,7 +74,7 @@ On a year of readings, one each second, a push took 45 to 135 ns on average, dep
 
 For any settings, and any sequence of pushes and flushes:
 - Each line passes within the applicable tolerance of every reading along it, and a reading that has a level is only dropped where a line is drawn.
-- No line bridges a missing reading, a silence longer than `max_gap` or a change of quality.
+- No line bridges a missing reading, a silence longer than `max_gap` or a change of quality. Everywhere else, neighboring points are joined.
 - The readings on both sides of a crossing, a pump switch, a change of quality, or the start or end of an outage are kept. They've been returned by the time that the second has been pushed.
 - The points are readings that were pushed, each given once, in order of time. After a flush they run from the first reading to the last.
 - The reported error is the largest vertical distance between a line and a reading along it, rounded up to a thousandth of a unit.
@@ -86,5 +86,5 @@ The rules are the claims in [trend.stet](trend.stet) and [settings.stet](setting
 
 ## What's only tested
 
-- That it thins well: each line goes as far as the rules allow, and neighboring points are joined wherever they may be. That's compared with a slow model in tests/. The longest line each time doesn't always give the fewest points overall.
+- That it thins well: each line goes as far as the rules allow. That's compared with a slow model in tests/. The longest line each time doesn't always give the fewest points overall.
 - The C interface and the caller. test/hosts.sh runs the daemon, and checks a year of readings from C.

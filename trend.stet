@@ -54,6 +54,16 @@ pub type Trend {
     }
   }
   claim if @points.first() is some(first) { not first.is_joined }
+  // **Joined.** Nothing but an outage or a change of quality leaves two neighbors without a line.
+  claim every i in 1..@points.size {
+    @points[i].is_joined or any j in 1..@readings.size {
+      @points[i - 1].reading.time < @readings[j].time <= @points[i].reading.time
+        and (@readings[j - 1].is_missing
+          or @readings[j].is_missing
+          or @readings[j - 1].quality != @readings[j].quality
+          or @readings[j].time - @readings[j - 1].time > @settings.max_gap)
+    }
+  }
   // **Events.** The readings on both sides of each event are kept.
   claim every j in 1..@readings.size {
     if @settings.is_event(@readings[j - 1], @readings[j]) {
