@@ -49,6 +49,9 @@ pub fn Settings.tolerance_for(self, reading: Reading) -> u32 {
       and result == warning.tolerance
   }
 
+  // A missing reading has no level to stay near.
+  claim if reading.is_missing { result == u32.max_value() }
+
   if not reading.has_level() { return unlimited_tolerance }
 
   var tightest = @tolerance
@@ -103,4 +106,24 @@ pub spec fn Settings.is_uneventful(self, run: [Reading]) -> Bool {
 // Whether the line from `from` to `to` is within the tolerance that applies to `reading`.
 pub spec fn Settings.tolerates(self, from: Reading, to: Reading, reading: Reading) -> Bool {
   passes_within(from, to, reading, @tolerance_for(reading) * 1000)
+}
+
+// Whether a line from `from` to `to` would pass too far from one of `readings`.
+pub spec fn Settings.misses(self, from: Reading, to: Reading, readings: [Reading]) -> Bool {
+  any reading in readings {
+    from.time < reading.time < to.time
+      and not reading.is_missing
+      and not @tolerates(from, to, reading)
+  }
+}
+
+// Whether that line would miss one of `readings`, or drop too many of them.
+pub spec fn Settings.rules_out(self, from: Reading, to: Reading, readings: [Reading]) -> Bool {
+  @misses(from, to, readings)
+    or readings.count(reading => from.time < reading.time < to.time) >= @max_pending
+}
+
+pub proof fn Settings.ignores_missing(self, from: Reading, to: Reading, reading: Reading) {
+  require from.time < reading.time < to.time and reading.is_missing
+  claim @tolerates(from, to, reading)
 }

@@ -72,3 +72,15 @@ pub proof fn line_stays_near(
   require slopes.stays_near(from, reading, tolerance)
   claim passes_within(from, to, reading, tolerance * 1000)
 }
+
+// A range leaves out no line that's within its tolerance.
+pub proof fn near_line_is_in_range(from: Reading, to: Reading, reading: Reading, tolerance: u32) {
+  require from.time < reading.time and from.time < to.time
+  require passes_within(from, to, reading, tolerance * 1000)
+  claim SlopeRange.around(from, reading, tolerance).has(Slope.between(from, to))
+}
+
+pub proof fn empty_range_has_nothing(slopes: SlopeRange, slope: Slope) {
+  require slopes.is_empty()
+  claim not slopes.has(slope)
+}

@@ -24,6 +24,7 @@ pub type Gauge {
   claim is_in_order(@run) and @run.first() == @trend.readings.last()
   claim @trend.settings.is_uneventful(@run)
   claim if @run.is_empty() { @fan == Fan.new() } else { @fan.describes(@run, @trend.settings) }
+  claim @run.is_empty() or @fan.is_thorough(@run, @trend.settings)
   claim @fan.has_room(@trend.settings)
   // **Settings.** This is proved of each method. The C header lists it as not proved, so `push`
   // and `flush`, the only exports that edit a gauge, each claim it again.
@@ -117,6 +118,7 @@ fn Gauge.settle(edit self, is_final: Bool) -> List<Point> {
     invariant @fan.has_room(@trend.settings)
     invariant 0 <= start < @run.size and @trend.readings.last() == @run[start]
     invariant @fan.describes(@run[start..], @trend.settings)
+    invariant @fan.is_thorough(@run[start..], @trend.settings)
 
     rest = @run[start..]
     is_over = @fan.advance(rest, @trend.settings)
