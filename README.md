@@ -76,15 +76,16 @@ For any settings, and any sequence of pushes and flushes:
 - Each line passes within the applicable tolerance of every reading along it, and a reading that has a level is only dropped where a line is drawn.
 - No line bridges a missing reading, a silence longer than `max_gap` or a change of quality. Everywhere else, neighboring points are joined.
 - The readings on both sides of a crossing, a pump switch, a change of quality, or the start or end of an outage are kept. They've been returned by the time that the second has been pushed.
+- Each line goes as far as it may. A line to any later reading, even one that's pushed afterward, would pass too far from a reading, drop `max_pending` or more of them, or drop one that has to be kept. Those are the two sides of each event above, and the latest reading at each flush. The longest line each time doesn't always give the fewest points overall.
 - The points are readings that were pushed, each given once, in order of time. After a flush they run from the first reading to the last.
 - The reported error is the largest vertical distance between a line and a reading along it, rounded up to a thousandth of a unit.
 - A reading is refused exactly when it isn't later than the last accepted one. The refusal's `latest` is that one's time, and nothing changes.
 - A gauge keeps the settings that it was made with. The released header lists this as proved under `push` and under `flush`. It lists the same rule for `every method` as not proved, though `stet prove` does prove it of each method.
 - Between calls, no more than `max_pending` readings wait. Every push and flush ends, and no call panics.
 
-The rules are the claims in [trend.stet](trend.stet) and [settings.stet](settings.stet), and [thinner.stet](thinner.stet) ties them to the calls.
+The rules are the claims in [trend.stet](trend.stet), [settings.stet](settings.stet) and [longest.stet](longest.stet), and [thinner.stet](thinner.stet) ties them to the calls.
 
 ## What's only tested
 
-- That it thins well: each line goes as far as the rules allow. That's compared with a slow model in tests/. The longest line each time doesn't always give the fewest points overall.
+- That a point is returned as soon as no slope remains. A slow model in tests/ is compared with every call.
 - The C interface and the caller. test/hosts.sh runs the daemon, and checks a year of readings from C.

@@ -123,6 +123,14 @@ pub spec fn Settings.rules_out(self, from: Reading, to: Reading, readings: [Read
     or readings.count(reading => from.time < reading.time < to.time) >= @max_pending
 }
 
+// If `rules_out` refused too much, keeping every reading would count as thinning. Whatever the
+// tolerances are, it lets a line run along still water.
+pub proof fn Settings.allows_still_water(self, from: Reading, to: Reading, readings: [Reading]) {
+  require to.level == from.level and every reading in readings { reading.level == from.level }
+  require readings.size < @max_pending
+  claim not @rules_out(from, to, readings)
+}
+
 pub proof fn Settings.ignores_missing(self, from: Reading, to: Reading, reading: Reading) {
   require from.time < reading.time < to.time and reading.is_missing
   claim @tolerates(from, to, reading)

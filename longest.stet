@@ -1,0 +1,112 @@
+// The rule that each line goes as far as it may. Nothing here runs.
+
+import ./reading { Point, Reading, is_in_order }
+import ./settings { Settings }
+
+// Whether every line from `from` that goes further than `end` would break a rule. It could go to
+// one of `readings`, or to any reading that might come after them. It mustn't drop one of
+// `required`.
+pub spec fn is_longest(
+  settings: Settings,
+  from: Reading,
+  end: Reading,
+  readings: [Reading],
+  required: [Reading],
+) -> Bool {
+  opaque
+  every to: Reading {
+    if to.time > end.time and (readings.has(to) or is_after(to, readings)) {
+      settings.rules_out(from, to, readings)
+        or any reading in required { from.time < reading.time < to.time }
+    }
+  }
+}
+
+spec fn is_after(later: Reading, readings: [Reading]) -> Bool {
+  every reading in readings { reading.time < later.time }
+}
+
+// Whether that's so between each two neighbors of `points`.
+pub spec fn are_longest(
+  settings: Settings,
+  points: [Point],
+  readings: [Reading],
+  required: [Reading],
+) -> Bool {
+  every i in 1..points.size {
+    is_longest(settings, points[i - 1].reading, points[i].reading, readings, required)
+  }
+}
+
+// Later readings allow no longer line, and nor does having to keep more.
+pub proof fn stay_longest(
+  settings: Settings,
+  points: [Point],
+  readings: [Reading],
+  required: [Reading],
+  later: [Reading],
+  also_required: [Reading],
+) {
+  require are_longest(settings, points, readings, required)
+  require every reading in later { is_after(reading, readings) }
+  claim are_longest(settings, points, readings + later, required + also_required)
+
+  prove every i in 1..points.size {
+    is_longest(
+      settings,
+      points[i - 1].reading,
+      points[i].reading,
+      readings + later,
+      required + also_required,
+    )
+  } by {
+    (from, end) = (points[i - 1].reading, points[i].reading)
+    prove is_longest(settings, from, end, readings, required)
+    prove every to: Reading {
+      if settings.rules_out(from, to, readings) { settings.rules_out(from, to, readings + later) }
+    }
+  }
+}
+
+// A line that ends on a required reading can't go further.
+pub proof fn required_end_is_longest(
+  settings: Settings,
+  from: Reading,
+  end: Reading,
+  readings: [Reading],
+  required: [Reading],
+) {
+  require from.time < end.time and required.has(end)
+  claim is_longest(settings, from, end, readings, required)
+}
+
+// The longest line in the last of the readings is the longest of all, if none can go beyond them.
+pub proof fn longest_in_run_is_longest(
+  settings: Settings,
+  readings: [Reading],
+  required: [Reading],
+  run: [Reading],
+  end: Int,
+) {
+  require 0 < end < run.size <= readings.size and run == readings[readings.size - run.size..]
+  require is_in_order(readings)
+  require every i in end + 1..run.size { settings.rules_out(run[0], run[i], run) }
+  require required.has(run[run.size - 1]) or every to: Reading {
+    if to.time > run[run.size - 1].time { settings.rules_out(run[0], to, run) }
+  }
+
+  claim is_longest(settings, run[0], run[end], readings, required)
+
+  prove readings == readings[..readings.size - run.size] + run
+  prove every to: Reading {
+    if settings.rules_out(run[0], to, run) { settings.rules_out(run[0], to, readings) }
+  }
+
+  prove every i in 0..readings.size {
+    if readings[i].time > run[end].time { settings.rules_out(run[0], readings[i], run) }
+  } by {
+    prove readings[i] == run[i - (readings.size - run.size)]
+  }
+
+  prove readings.has(run[run.size - 1])
+}
