@@ -81,11 +81,11 @@ For any settings, and any sequence of pushes and flushes:
 - The reported error is the largest vertical distance between a line and a reading along it, rounded up to a thousandth of a unit.
 - A reading is refused exactly when it isn't later than the last accepted one. The refusal's `latest` is that one's time, and nothing changes.
 - A gauge keeps the settings that it was made with. The released header lists this as proved under `push` and under `flush`. It lists the same rule for `every method` as not proved, though `stet prove` does prove it of each method.
-- Between calls, no more than `max_pending` readings wait. Every push and flush ends, and no call panics.
+- Readings only wait while some slope from the last point is within tolerance of them all. Between calls, no more than `max_pending` wait.
+- Every push and flush ends, and no call panics.
 
 The rules are the claims in [trend.stet](trend.stet), [settings.stet](settings.stet) and [longest.stet](longest.stet), and [thinner.stet](thinner.stet) ties them to the calls.
 
 ## What's only tested
 
-- That a point is returned as soon as no slope remains. A slow model in tests/ is compared with every call.
 - The C interface and the caller. test/hosts.sh runs the daemon, and checks a year of readings from C.

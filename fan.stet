@@ -3,7 +3,8 @@
 import ./reading { Reading, is_in_order }
 import ./settings { Settings }
 import ./slopes {
-  Slope, SlopeRange, empty_range_has_nothing, line_stays_near, near_line_is_in_range,
+  Slope, SlopeRange, empty_range_has_nothing, line_stays_near, lowest_slope_passes_near,
+  near_line_is_in_range,
 }
 
 // A search through a run of readings, whose first is where the line starts.
@@ -40,16 +41,26 @@ pub spec fn Fan.is_thorough(self, run: [Reading], settings: Settings) -> Bool {
 
 pub spec fn Fan.has_room(self, settings: Settings) -> Bool { @seen <= max(settings.max_pending, 1) }
 
+// Whether some line from the first of `run` is within tolerance of all the rest.
+pub spec fn has_slope(run: [Reading], settings: Settings) -> Bool {
+  any slope: Slope {
+    every i in 1..run.size {
+      slope.passes_near(run[0], run[i], settings.tolerance_for(run[i]))
+    }
+  }
+}
+
 pub fn Fan.new() -> Fan { Fan { seen: 1, slopes: SlopeRange.all(), end: 0 } }
 
 // Looks at the readings that it hasn't seen yet. Returns true once the search is over, because no
 // slope remains or too many readings are pending.
 pub fn Fan.advance(edit self, run: [Reading], settings: Settings) -> Bool {
   proved require is_in_order(run) and @describes(run, settings) and @has_room(settings)
-  proved require @is_thorough(run, settings)
+  proved require @is_thorough(run, settings) and not @slopes.is_empty()
   claim @describes(run, settings) and @is_thorough(run, settings)
   claim run.size == 1 or @end > 0
   claim result or (@seen == run.size and @has_room(settings))
+  claim result or (not @slopes.is_empty() and has_slope(run, settings))
 
   // No line can end on a later reading of the run.
   claim every i in @end + 1..run.size { settings.rules_out(run[0], run[i], run) }
@@ -77,6 +88,12 @@ pub fn Fan.advance(edit self, run: [Reading], settings: Settings) -> Bool {
 
       return true
     }
+  }
+
+  prove every i in 1..run.size {
+    @slopes.low.passes_near(run[0], run[i], settings.tolerance_for(run[i]))
+  } by {
+    lowest_slope_passes_near(@slopes, run[0], run[i], settings.tolerance_for(run[i]))
   }
 
   false

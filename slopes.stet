@@ -84,3 +84,21 @@ pub proof fn empty_range_has_nothing(slopes: SlopeRange, slope: Slope) {
   require slopes.is_empty()
   claim not slopes.has(slope)
 }
+
+// Whether the line from `from` with this slope passes within `tolerance` of `reading`.
+pub spec fn Slope.passes_near(self, from: Reading, reading: Reading, tolerance: Int) -> Bool {
+  opaque
+  drawn = @rise * (reading.time - from.time)
+  measured = (reading.level - from.level) * @run
+  -tolerance * @run <= drawn - measured <= tolerance * @run
+}
+
+pub proof fn lowest_slope_passes_near(
+  slopes: SlopeRange,
+  from: Reading,
+  reading: Reading,
+  tolerance: Int,
+) {
+  require not slopes.is_empty() and slopes.stays_near(from, reading, tolerance)
+  claim slopes.low.passes_near(from, reading, tolerance)
+}

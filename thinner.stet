@@ -7,7 +7,7 @@
 // A panic would abort the daemon.
 must not panic
 
-import ./fan { Fan }
+import ./fan { Fan, has_slope }
 import ./longest { are_longest, longest_in_run_is_longest, required_end_is_longest, stay_longest }
 import ./reading { Point, Reading, is_in_order }
 import ./settings { Settings }
@@ -30,7 +30,7 @@ pub type Gauge {
   claim @trend.settings.is_uneventful(@run)
   claim if @run.is_empty() { @fan == Fan.new() } else { @fan.describes(@run, @trend.settings) }
   claim @run.is_empty() or @fan.is_thorough(@run, @trend.settings)
-  claim @fan.has_room(@trend.settings)
+  claim @fan.has_room(@trend.settings) and not @fan.slopes.is_empty()
   // **Longest lines.** No line could go further than it does, whatever is pushed later.
   claim are_longest(@trend.settings, @trend.points, @pushed(), @required)
   // **Settings.** This is proved of each method. The C header lists it as not proved, so `push`
@@ -76,6 +76,9 @@ export fn Gauge.push(edit self, reading: Reading) -> List<Point> fails OutOfOrde
       and @trend.settings.is_event(latest, reading) {
     @pending().is_empty()
   }
+
+  // **No delay.** Readings only wait while one line could still pass them all.
+  claim if succeeds { has_slope(@run, @trend.settings) }
 
   // **Longest lines.** Only the first reading and the two sides of an event are required.
   claim if succeeds { @required == old @required + (old self).required_by(reading) }
@@ -143,6 +146,7 @@ fn Gauge.settle(edit self, is_final: Bool) -> List<Point> {
   claim @trend.points == old @trend.points + result
   claim if is_final { @pending().is_empty() }
   claim @pending().size < max(@trend.settings.max_pending, 1)
+  claim has_slope(@run, @trend.settings)
 
   if @run.is_empty() { return [] }
 
@@ -151,7 +155,7 @@ fn Gauge.settle(edit self, is_final: Bool) -> List<Point> {
   var points = List<Point>(), start = 0
   while start < @run.size - 1 {
     decreases @run.size - start
-    invariant @fan.has_room(@trend.settings)
+    invariant @fan.has_room(@trend.settings) and not @fan.slopes.is_empty()
     invariant 0 <= start < @run.size and @trend.readings.last() == @run[start]
     invariant @fan.describes(@run[start..], @trend.settings)
     invariant @fan.is_thorough(@run[start..], @trend.settings)
