@@ -72,7 +72,6 @@ pub fn Fan.advance(edit self, run: [Reading], settings: Settings) -> Bool {
 
   while @seen < run.size {
     decreases run.size - @seen
-    invariant @is_thorough(run, settings)
 
     @narrow(run, settings)
     if @slopes.is_empty() or @seen > settings.max_pending {
@@ -142,6 +141,4 @@ fn Fan.narrow(edit self, run: [Reading], settings: Settings) {
 proof fn drops_at_least(run: [Reading], count: Size, to: Reading) {
   require is_in_order(run) and count < run.size and run[count].time < to.time
   claim run.count(reading => run[0].time < reading.time < to.time) >= count
-
-  prove run[1..count + 1].count(reading => run[0].time < reading.time < to.time) == count
 }

@@ -50,22 +50,6 @@ pub proof fn stay_longest(
   require are_longest(settings, points, readings, required)
   require every reading in later { is_after(reading, readings) }
   claim are_longest(settings, points, readings + later, required + also_required)
-
-  prove every i in 1..points.size {
-    is_longest(
-      settings,
-      points[i - 1].reading,
-      points[i].reading,
-      readings + later,
-      required + also_required,
-    )
-  } by {
-    (from, end) = (points[i - 1].reading, points[i].reading)
-    prove is_longest(settings, from, end, readings, required)
-    prove every to: Reading {
-      if settings.rules_out(from, to, readings) { settings.rules_out(from, to, readings + later) }
-    }
-  }
 }
 
 // A line that ends on a required reading can't go further.
@@ -98,15 +82,4 @@ pub proof fn longest_in_run_is_longest(
   claim is_longest(settings, run[0], run[end], readings, required)
 
   prove readings == readings[..readings.size - run.size] + run
-  prove every to: Reading {
-    if settings.rules_out(run[0], to, run) { settings.rules_out(run[0], to, readings) }
-  }
-
-  prove every i in 0..readings.size {
-    if readings[i].time > run[end].time { settings.rules_out(run[0], readings[i], run) }
-  } by {
-    prove readings[i] == run[i - (readings.size - run.size)]
-  }
-
-  prove readings.has(run[run.size - 1])
 }

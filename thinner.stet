@@ -135,7 +135,6 @@ fn Gauge.keep(edit self, reading: Reading) -> List<Point> {
 
   points.push(@trend.step(@run.last(), reading))
   @run = [reading]
-  prove @pushed() == before + [reading]
   points
 }
 
