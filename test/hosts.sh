@@ -54,3 +54,6 @@ END
 
 compile year_test
 dist/year_test
+
+compile memory_test
+dist/memory_test

@@ -1,0 +1,25 @@
+#!/bin/sh
+# Runs the C callers under valgrind, which also sees their own leaks, and any use of freed memory.
+set -e
+
+if ! command -v valgrind > /dev/null; then
+  echo "valgrind isn't installed" > "$SKIP_FILE"
+  exit 0
+fi
+
+# Scripts run side by side, so this one has its own build.
+out=dist/valgrind
+stet build --lib c thinner.stet -o $out
+check() {
+  cc -O1 -g -iquote $out "hosts/c/$1.c" $out/libthinner.a -o "$out/$1"
+  valgrind -q --error-exitcode=99 --leak-check=full --show-leak-kinds=all \
+    --errors-for-leak-kinds=all "$out/$1" > /dev/null
+}
+
+check memory_test
+check daemon < hosts/c/sample.txt
+
+# The daemon exits with 1 after a refused or malformed line, and valgrind with 99 after a leak.
+status=0
+printf 'schie 5 1 0 0\nschie 5 2 0 0\nnonsense\nschie 6 1 0 0\n' | check daemon || status=$?
+test "$status" = 1
