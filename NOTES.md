@@ -12,11 +12,15 @@
 3. The readings on both sides of a warning level crossing, a pump switch, an outage or a change of quality are kept.
 4. Every kept point is a reading that was really pushed, given once and in order of time.
 5. The reported error is the largest that the thinning introduced, and is never understated.
-6. While memory lasts, no reading and no setting can crash the daemon, and a refused reading changes nothing.
+6. While memory lasts, no reading and no setting can crash the daemon, and a refused reading changes nothing. A refusal gives the time of the last accepted reading.
+7. Neighboring points are joined wherever rule 2 allows, and each line goes as far as rules 1 to 3, `max_pending` and the daemon's flushes allow.
+8. Readings only wait while some slope could represent them all.
+9. A gauge keeps the settings that it was made with.
+10. A daemon that drops its gauges and its lists of points leaks no memory.
 
 ## Other rules
 - Of a run of missing readings, the first and the last are kept, and one every `max_pending`. So is a pump switch among them, so the daemon should repeat the last known `pumps` if a poll fails.
 - A silence is only noticed at the next push, since the library has no clock. Until then the readings before it stay pending, unless the daemon flushes.
 - Flagged readings count toward the reported error, which covers the gauge's whole life and is never reset.
 - After the daemon's clock is set back, readings are refused until it catches up. To go on at once, flush the gauge and make a new one.
-- A gauge's settings are fixed. A new gauge's first point is never joined to an earlier one.
+- A new gauge's first point is never joined to an earlier one.

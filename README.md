@@ -74,7 +74,7 @@ On a year of readings, one each second, a push took 45 to 135 ns on average, dep
 
 For any settings, and any sequence of pushes and flushes:
 - Each line passes within the applicable tolerance of every reading along it, and a reading that has a level is only dropped where a line is drawn.
-- No line bridges a missing reading, a silence longer than `max_gap` or a change of quality. Everywhere else, neighboring points are joined.
+- No line touches a missing reading, or bridges a silence longer than `max_gap` or a change of quality. Everywhere else, neighboring points are joined.
 - The readings on both sides of a crossing, a pump switch, a change of quality, or the start or end of an outage are kept. They've been returned by the time that the second has been pushed.
 - Each line goes as far as it may. A line to any later reading, even one that's pushed afterward, would pass too far from a reading, drop `max_pending` or more of them, or drop one that has to be kept. Those are the two sides of each event above, and the latest reading at each flush. The longest line each time doesn't always give the fewest points overall.
 - The points are readings that were pushed, each given once, in order of time. After a flush they run from the first reading to the last.
@@ -84,8 +84,14 @@ For any settings, and any sequence of pushes and flushes:
 - Readings only wait while some slope from the last point is within tolerance of them all. Between calls, no more than `max_pending` wait.
 - Every push and flush ends, and no call panics.
 
-The rules are the claims in [trend.stet](trend.stet), [settings.stet](settings.stet) and [longest.stet](longest.stet), and [thinner.stet](thinner.stet) ties them to the calls.
+The rules are the claims in [trend.stet](trend.stet), [settings.stet](settings.stet) and [thinner.stet](thinner.stet), which ties them to the calls. [longest.stet](longest.stet) defines how far a line may go.
+
+The proofs stop at the library's Stet source. They assume that memory lasts, and that the daemon keeps the duties at the top of the header. A reading that still waits has no line yet, so the rules about lines and the reported error only cover it once a later point is returned. No rule rests on a check at run time.
 
 ## What's only tested
 
 - The C interface and the caller. test/hosts.sh runs the daemon, and checks a year of readings from C.
+- That gauges and lists of points leak no memory, and that a gauge doesn't grow with age. test/hosts.sh counts the library's blocks from C, and test/valgrind.sh runs that test and the daemon under valgrind, if it's installed.
+- The commands and the C example above, which test/readme.sh runs as they're written.
+
+As a check on the claims themselves, a slow model in tests/ is compared with every call's answer, among flushes and refused readings. The time that a push takes was measured by hand, and nothing checks it.
