@@ -52,6 +52,13 @@ vliet 6 3 0 0 line
 # vliet: largest error 0.000 mm
 END
 
+# A daemon's input never ends, so it can't wait until then to say that the disk is full.
+status=0
+awk 'BEGIN { for (time = 0; ; time++) print "vliet", time, 0, 0, 0 }' \
+  | timeout 20 dist/daemon > /dev/full 2> dist/errors.txt || status=$?
+test "$status" = 1
+grep -q 'store all the points' dist/errors.txt
+
 compile year_test
 dist/year_test
 
