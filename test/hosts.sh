@@ -59,6 +59,9 @@ awk 'BEGIN { for (time = 0; ; time++) print "vliet", time, 0, 0, 0 }' \
 test "$status" = 1
 grep -q 'store all the points' dist/errors.txt
 
+compile daemon_test
+dist/daemon_test
+
 compile year_test
 dist/year_test
 

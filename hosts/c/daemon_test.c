@@ -1,0 +1,99 @@
+// Runs the daemon's own main on streams that fail at each byte in turn. Whatever goes wrong, the
+// daemon mustn't store a false trend, and it has to say that something did.
+
+#define _GNU_SOURCE  // For fopencookie.
+
+#define main daemon_main
+#include "daemon.c"
+#undef main
+
+#include <assert.h>
+
+// A crossing, a pump switch, an outage and a change of quality, with readings pending at the end.
+static const char readings[] =
+  "schie 10 -340 0 12\n"
+  "vliet 10 -420 16 0\n"
+  "schie 11 -310 0 12\n"
+  "schie 12 -280 0 12\n"
+  "vliet 12 -421 16 0\n"
+  "schie 13 -281 0 128\n"
+  "schie 14 - 0 128\n"
+  "schie 15 -340 0 128\n"
+  "vliet 15 -420 0 0\n"
+  "schie 16 -341 0 128\n"
+  "vliet 16 -423 0 0\n";
+
+enum { readings_size = sizeof readings - 1 };
+
+typedef struct {
+  const char *bytes;
+  size_t size, position;
+} Input;
+
+// It gives one byte at a time, so `position` shows just how far the daemon has got.
+static ssize_t read_input(void *cookie, char *into, size_t room) {
+  Input *input = cookie;
+  if (room == 0 || input->position == input->size) return 0;
+  *into = input->bytes[input->position++];
+  return 1;
+}
+
+typedef struct {
+  Input input;
+  // If set, the write that would go past `room` bytes fails there. Later ones work again.
+  bool will_fill;
+  size_t room, position_when_full;
+  char stored[1024], errors[1024];
+  size_t stored_size;
+  int status;
+} Run;
+
+static ssize_t write_output(void *cookie, const char *bytes, size_t size) {
+  Run *run = cookie;
+  if (run->will_fill && run->stored_size + size > run->room) {
+    size = run->room - run->stored_size;
+    run->will_fill = false;
+    run->position_when_full = run->input.position;
+    errno = ENOSPC;
+  }
+
+  assert(run->stored_size + size < sizeof run->stored);
+  memcpy(run->stored + run->stored_size, bytes, size);
+  run->stored_size += size;
+  return size;
+}
+
+static void run_daemon(Run *run) {
+  FILE *real_in = stdin, *real_out = stdout, *real_errors = stderr;
+  stdin = fopencookie(&run->input, "r", (cookie_io_functions_t){.read = read_input});
+  stdout = fopencookie(run, "w", (cookie_io_functions_t){.write = write_output});
+  stderr = fmemopen(run->errors, sizeof run->errors, "w");
+
+  run->status = daemon_main();
+
+  fclose(stdin), fclose(stdout), fclose(stderr);
+  stdin = real_in, stdout = real_out, stderr = real_errors;
+}
+
+static bool has_complained(const Run *run) { return run->status == 1 && run->errors[0] != '\0'; }
+
+static Run sound_run(const char *bytes, size_t size) {
+  Run run = {.input = {.bytes = bytes, .size = size}};
+  run_daemon(&run);
+  assert(run.status == 0 && run.errors[0] == '\0' && run.input.position == size);
+  return run;
+}
+
+// What's stored is the true trend up to the failure, with no hole in it, and the daemon takes no
+// more readings that it couldn't store.
+static void test_disk_that_fills_for_a_moment(void) {
+  Run sound = sound_run(readings, readings_size);
+  for (size_t room = 0; room < sound.stored_size; room++) {
+    Run run = {.input = {.bytes = readings, .size = readings_size}, .will_fill = true, .room = room};
+    run_daemon(&run);
+    assert(memcmp(run.stored, sound.stored, run.stored_size) == 0 && run.stored_size >= room);
+    assert(has_complained(&run) && run.input.position == run.position_when_full);
+  }
+}
+
+int main(void) { test_disk_that_fills_for_a_moment(); }
