@@ -17,6 +17,7 @@
 8. Readings only wait while some slope could represent them all.
 9. A gauge keeps the settings that it was made with.
 10. A daemon that drops its gauges and its lists of points leaks no memory.
+11. The sample daemon stores nothing after a failed write. It says so and stops at once, with exit code 1.
 
 ## Other rules
 - Of a run of missing readings, the first and the last are kept, and one every `max_pending`. So is a pump switch among them, so the daemon should repeat the last known `pumps` if a poll fails.

@@ -8,6 +8,7 @@
 
 #include <errno.h>
 #include <inttypes.h>
+#include <stdarg.h>
 #include <stdio.h>
 #include <stdlib.h>
 #include <string.h>
@@ -66,16 +67,25 @@ static Station *parse_line(char *line, thinner_Reading *reading) {
   return NULL;
 }
 
+// Nothing is stored after a failed write, since a later line would be drawn across the lost points.
+__attribute__((format(printf, 1, 2))) static void store_text(const char *format, ...) {
+  if (ferror(stdout)) return;
+  va_list arguments;
+  va_start(arguments, format);
+  vprintf(format, arguments);
+  va_end(arguments);
+  fflush(stdout);
+}
+
 // Stores the points, and frees their list.
 static void store(const Station *station, thinner_PointList points) {
   for (size_t i = 0; i < points.size; i++) {
     const thinner_Reading *reading = &points.data[i].reading;
     char level[12] = "-";
     if (!reading->is_missing) snprintf(level, sizeof level, "%" PRId32, reading->level);
-    printf("%s %" PRId64 " %s %" PRIu32 " %" PRIu32 " %s\n", station->name, reading->time, level,
-           reading->quality, reading->pumps, points.data[i].is_joined ? "line" : "move");
+    store_text("%s %" PRId64 " %s %" PRIu32 " %" PRIu32 " %s\n", station->name, reading->time,
+               level, reading->quality, reading->pumps, points.data[i].is_joined ? "line" : "move");
   }
-  if (points.size > 0) fflush(stdout);
   thinner_drop_PointList(&points);
 }
 
@@ -94,8 +104,8 @@ static const char *take_line(char *line) {
 static void shut_down(Station *station) {
   store(station, thinner_Gauge_flush(&station->gauge));
   int64_t error = thinner_Gauge_largest_error_thousandths(&station->gauge);
-  printf("# %s: largest error %" PRId64 ".%03" PRId64 " mm\n", station->name, error / 1000,
-         error % 1000);
+  store_text("# %s: largest error %" PRId64 ".%03" PRId64 " mm\n", station->name, error / 1000,
+             error % 1000);
   thinner_drop_Gauge(&station->gauge);
 }
 
@@ -107,7 +117,7 @@ int main(void) {
   int status = EXIT_SUCCESS;
   char *line = NULL;
   size_t capacity = 0;
-  for (size_t number = 1; getline(&line, &capacity, stdin) != -1; number++) {
+  for (size_t number = 1; !ferror(stdout) && getline(&line, &capacity, stdin) != -1; number++) {
     const char *refusal = take_line(line);
     if (refusal) {
       fprintf(stderr, "line %zu: %s\n", number, refusal);
@@ -117,7 +127,7 @@ int main(void) {
   free(line);
 
   for (int i = 0; i < station_count; i++) shut_down(&stations[i]);
-  if (fflush(stdout) != 0 || ferror(stdout) || ferror(stdin)) {
+  if (ferror(stdout) || ferror(stdin)) {
     fputs("couldn't read all the readings, or store all the points\n", stderr);
     status = EXIT_FAILURE;
   }
