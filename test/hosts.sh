@@ -52,6 +52,19 @@ vliet 6 3 0 0 line
 # vliet: largest error 0.000 mm
 END
 
+# So are damaged lines. Zero bytes run into a crossing, and the last line is cut from pumps 12 to 1.
+status=0
+printf 'schie 0 -400 0 12\nschie 1 -400 0 12\000\000schie 2 -200 0 12\nschie 3 -400 0 1' \
+  | dist/daemon > dist/stored.txt 2>&1 || status=$?
+diff - dist/stored.txt <<'END'
+schie 0 -400 0 12 move
+line 2: cut short, or holds a zero byte
+line 3: cut short, or holds a zero byte
+# schie: largest error 0.000 mm
+# vliet: largest error 0.000 mm
+END
+test "$status" = 1
+
 # A daemon's input never ends, so it can't wait until then to say that the disk is full.
 status=0
 awk 'BEGIN { for (time = 0; ; time++) print "vliet", time, 0, 0, 0 }' \
