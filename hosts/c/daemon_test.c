@@ -1,5 +1,5 @@
-// Runs the daemon's own main on streams that fail at each byte in turn. Whatever goes wrong, the
-// daemon mustn't store a false trend, and it has to say that something did.
+// Runs the daemon's own main on streams that fail or are damaged at each byte in turn. Whatever
+// goes wrong, the daemon mustn't store a false trend, and it has to say that something did.
 
 #define _GNU_SOURCE  // For fopencookie.
 
@@ -28,14 +28,21 @@ enum { readings_size = sizeof readings - 1 };
 typedef struct {
   const char *bytes;
   size_t size, position;
+  // Whether a read fails after those bytes, in place of reporting their end.
+  bool ends_in_error;
 } Input;
 
 // It gives one byte at a time, so `position` shows just how far the daemon has got.
 static ssize_t read_input(void *cookie, char *into, size_t room) {
   Input *input = cookie;
-  if (room == 0 || input->position == input->size) return 0;
-  *into = input->bytes[input->position++];
-  return 1;
+  if (room > 0 && input->position < input->size) {
+    *into = input->bytes[input->position++];
+    return 1;
+  }
+
+  if (!input->ends_in_error) return 0;
+  errno = EIO;
+  return -1;
 }
 
 typedef struct {
@@ -89,11 +96,57 @@ static Run sound_run(const char *bytes, size_t size) {
 static void test_disk_that_fills_for_a_moment(void) {
   Run sound = sound_run(readings, readings_size);
   for (size_t room = 0; room < sound.stored_size; room++) {
-    Run run = {.input = {.bytes = readings, .size = readings_size}, .will_fill = true, .room = room};
+    Run run = {
+      .input = {.bytes = readings, .size = readings_size}, .will_fill = true, .room = room};
     run_daemon(&run);
     assert(memcmp(run.stored, sound.stored, run.stored_size) == 0 && run.stored_size >= room);
     assert(has_complained(&run) && run.input.position == run.position_when_full);
   }
 }
 
-int main(void) { test_disk_that_fills_for_a_moment(); }
+static bool starts_line(size_t position) { return position == 0 || readings[position - 1] == '\n'; }
+
+// What's stored when the lines that overlap the bytes from `start` up to `end` never come.
+static Run run_without(size_t start, size_t end) {
+  while (!starts_line(start)) start--;
+  while (!starts_line(end)) end++;
+
+  char rest[readings_size];
+  memcpy(rest, readings, start);
+  memcpy(rest + start, readings + end, readings_size - end);
+  return sound_run(rest, start + readings_size - end);
+}
+
+// The whole lines are stored, pending ones included, and the part of a line counts for nothing.
+static void test_input_cut_short(bool ends_in_error) {
+  for (size_t size = 0; size <= readings_size; size++) {
+    Run run = {.input = {.bytes = readings, .size = size, .ends_in_error = ends_in_error}};
+    run_daemon(&run);
+    Run sound = run_without(size, readings_size);
+    assert(strcmp(run.stored, sound.stored) == 0);
+    assert(ends_in_error || !starts_line(size) ? has_complained(&run) : run.status == 0);
+  }
+}
+
+// The lines around the damage are stored. One that lost the newline before it is damaged too.
+static void test_input_with_zeros(void) {
+  for (size_t start = 0; start < readings_size; start++) {
+    for (size_t end = start + 1; end <= readings_size; end++) {
+      char damaged[readings_size];
+      memcpy(damaged, readings, readings_size);
+      memset(damaged + start, 0, end - start);
+
+      Run run = {.input = {.bytes = damaged, .size = readings_size}};
+      run_daemon(&run);
+      Run sound = run_without(start, end < readings_size ? end + 1 : end);
+      assert(strcmp(run.stored, sound.stored) == 0 && has_complained(&run));
+    }
+  }
+}
+
+int main(void) {
+  test_disk_that_fills_for_a_moment();
+  test_input_cut_short(false);
+  test_input_cut_short(true);
+  test_input_with_zeros();
+}
