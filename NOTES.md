@@ -18,6 +18,7 @@
 9. A gauge keeps the settings that it was made with.
 10. A daemon that drops its gauges and its lists of points leaks no memory.
 11. The sample daemon stores nothing after a failed write. It says so and stops at once, with exit code 1.
+12. The sample daemon takes no reading from a line that lacks its newline or holds a zero byte, even the last line. It reports that line, goes on, and ends with exit code 1.
 
 ## Other rules
 - Of a run of missing readings, the first and the last are kept, and one every `max_pending`. So is a pump switch among them, so the daemon should repeat the last known `pumps` if a poll fails.

@@ -91,6 +91,9 @@ static void store(const Station *station, thinner_PointList points) {
 
 // Returns why the line was refused, or NULL if it wasn't.
 static const char *take_line(char *line) {
+  // Part of a line can look like a whole reading. The search stops at a zero byte, as parsing does.
+  if (!strchr(line, '\n')) return "cut short, or holds a zero byte";
+
   thinner_Reading reading;
   Station *station = parse_line(line, &reading);
   if (!station) return "not a reading of a known gauge";
