@@ -12,7 +12,7 @@ cc -O2 -iquote dist/c hosts/c/daemon.c dist/c/libthinner.a -o dist/daemon
 dist/daemon < hosts/c/sample.txt
 ```
 
-[hosts/c/daemon.c](hosts/c/daemon.c) is a small caller with two gauges. It reads lines of `GAUGE TIME LEVEL QUALITY PUMPS`, and prints those that are kept. Each ends in `line` if it's joined to the gauge's point before, or else in `move`.
+[hosts/c/daemon.c](hosts/c/daemon.c) is a small caller with two gauges. It reads lines of `GAUGE TIME LEVEL QUALITY PUMPS`, and prints those that are kept. Each ends in `line` if it's joined to the gauge's point before, or else in `move`. It reports bad or damaged lines and goes on, but stops if it can't store a point. End its input to stop it, since a signal loses the pending readings.
 
 ## Call it
 
@@ -66,9 +66,11 @@ Times and levels are whole numbers, in units of your choice. A reading also has 
 | `max_gap` | A longer time between two readings is an outage. If it's left at 0, no lines are drawn |
 | `max_pending` | A point is kept as soon as this many readings wait, at 24 bytes each. If it's left at 0, every reading is kept |
 
+Check each time against your own clock before you push it, since one that's far in the future makes the gauge refuse the true readings after it.
+
 Flush a gauge before you drop it, or its pending readings are lost. Drop each list of points once, and use a gauge from one thread at a time. Running out of memory aborts the process.
 
-On a year of readings, one each second, a push took 45 to 135 ns on average, depending on the noise.
+On a year of readings, one each second, a push took 45 to 135 ns on average, depending on the noise. A push that keeps a point takes longer, since it goes over the pending readings again.
 
 ## What's proved
 
@@ -90,7 +92,7 @@ The proofs stop at the library's Stet source. They assume that memory lasts, and
 
 ## What's only tested
 
-- The C interface and the caller. test/hosts.sh runs the daemon, and checks a year of readings from C.
+- The C interface and the caller. test/hosts.sh runs the daemon, and checks a year of readings from C. It also cuts the daemon's input, damages it and fails its output, at each byte in turn.
 - That gauges and lists of points leak no memory, and that a gauge doesn't grow with age. test/hosts.sh counts the library's blocks from C, and test/valgrind.sh runs that test and the daemon under valgrind, if it's installed.
 - The commands and the C example above, which test/readme.sh runs as they're written.
 
