@@ -1,10 +1,6 @@
 # Notes
 
 ## Open questions
-- **Is touching a warning level a crossing?** SPEC.md doesn't say which side a reading exactly on the level is on, and a warning may be for high or for low water. So below, on and above are three sides, and any move between them is kept. There's no hysteresis, so water that ripples around a warning level is hardly thinned: with a ripple of one unit, 89% of the readings are kept. A dead band would thin them, but would drop crossings that SPEC.md says are always kept.
-- **How does the library learn of a pump switch?** We assume that the daemon knows which pumps run, and sends that with each reading. Nothing is guessed from the level.
-- **What is an outage?** We take it to be either readings marked `is_missing`, or a silence longer than the gauge's `max_gap`.
-- **Which quality flags are there?** SPEC.md doesn't list them, so the library gives them no meaning. Any change in them breaks the line, and flagged readings get the same tolerance as good ones.
 - **Should a time far in the future be refused?** One such reading is accepted as the end of an outage and returned as a point. Every true reading after it is then refused as out of order, until the daemon makes a new gauge, which the sample daemon never does. The library has no clock, so we leave that check to the daemon. The alternative is a setting for the longest believable silence.
 - **How much may be lost when the daemon is stopped?** Pending readings are only in memory. That's up to `max_pending` for each gauge, or an hour in the sample daemon, and they wait for as long as their gauge is silent. The sample only flushes when its input ends, so a signal, even SIGTERM, loses them. The alternative is for the daemon to flush on a timer and before it stops, at the cost of a point each time.
 
@@ -23,6 +19,10 @@
 12. The sample daemon takes no reading from a line that lacks its newline or holds a zero byte, even the last line. It reports that line, goes on, and ends with exit code 1.
 
 ## Other rules
+- Touching a warning level is a crossing. Below, on and above are three sides, and any move between them is kept. There's no dead band, so ripple there is kept too.
+- Each reading says which pumps run, and any change in that is a pump switch. Nothing is guessed from the level.
+- An outage is a missing reading, or a silence longer than the gauge's `max_gap`.
+- Quality flags mean nothing to the library. Any change in them breaks the line, and flagged readings get the same tolerance as good ones.
 - Of a run of missing readings, the first and the last are kept, and one every `max_pending`. So is a pump switch among them, so the daemon should repeat the last known `pumps` if a poll fails.
 - A silence is only noticed at the next push, since the library has no clock. Until then the readings before it stay pending, unless the daemon flushes.
 - Flagged readings count toward the reported error, which covers the gauge's whole life and is never reset.
