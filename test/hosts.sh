@@ -65,6 +65,24 @@ line 3: cut short, or holds a zero byte
 END
 test "$status" = 1
 
+# One wrong time doesn't hide the true readings after it, or the crossing between them.
+status=0
+dist/daemon > dist/stored.txt 2> dist/errors.txt <<'END' || status=$?
+schie 100 -310 0 0
+schie 99999999999 -310 0 0
+schie 102 -305 0 0
+schie 103 -295 0 0
+END
+diff - dist/stored.txt <<'END'
+schie 100 -310 0 0 move
+schie 102 -305 0 0 line
+schie 103 -295 0 0 line
+# schie: largest error 0.000 mm
+# vliet: largest error 0.000 mm
+END
+echo 'line 2: too far in the future' | diff - dist/errors.txt
+test "$status" = 1
+
 # A daemon's input never ends, so it can't wait until then to say that the disk is full.
 status=0
 awk 'BEGIN { for (time = 0; ; time++) print "vliet", time, 0, 0, 0 }' \
