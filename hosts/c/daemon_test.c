@@ -1,5 +1,5 @@
-// Runs the daemon's own main on streams that fail or are damaged at each byte in turn. Whatever
-// goes wrong, the daemon mustn't store a false trend, and it has to say that something did.
+// Runs the daemon's own main on streams that fail or are damaged at each byte in turn, and on wrong
+// times. Whatever goes wrong, it mustn't store a false trend, and it has to say that something did.
 
 #define _GNU_SOURCE  // For fopencookie.
 
@@ -8,6 +8,7 @@
 #undef main
 
 #include <assert.h>
+#include <time.h>
 
 // A crossing, a pump switch, an outage and a change of quality, with readings pending at the end.
 static const char readings[] =
@@ -25,11 +26,22 @@ static const char readings[] =
 
 enum { readings_size = sizeof readings - 1 };
 
+static int64_t system_clock = 1800000000;
+
+// This takes the place of the C library's. The second is nearly over, which mustn't round it up.
+int clock_gettime(clockid_t clock, struct timespec *now) {
+  assert(clock == CLOCK_REALTIME);
+  *now = (struct timespec){.tv_sec = system_clock, .tv_nsec = 999999999};
+  return 0;
+}
+
 typedef struct {
   const char *bytes;
   size_t size, position;
   // Whether a read fails after those bytes, in place of reporting their end.
   bool ends_in_error;
+  // How far the clock moves while each line is awaited.
+  int64_t seconds_per_line;
 } Input;
 
 // It gives one byte at a time, so `position` shows just how far the daemon has got.
@@ -37,6 +49,7 @@ static ssize_t read_input(void *cookie, char *into, size_t room) {
   Input *input = cookie;
   if (room > 0 && input->position < input->size) {
     *into = input->bytes[input->position++];
+    if (*into == '\n') system_clock += input->seconds_per_line;
     return 1;
   }
 
@@ -144,9 +157,87 @@ static void test_input_with_zeros(void) {
   }
 }
 
+// Whatever the line holds and wherever it comes, what's stored is as if it had never come.
+static void test_line_from_the_future(int64_t time) {
+  static const char *const levels_and_flags[] = {"-340 0 12", "-200 0 12", "-420 16 1", "- 0 128"};
+  Run sound = sound_run(readings, readings_size);
+  for (int at = 0, number = 0; at <= readings_size; at++) {
+    if (!starts_line(at)) continue;
+    char complaint[64], input[1024];
+    sprintf(complaint, "line %d: too far in the future\n", ++number);
+
+    for (int gauge = 0; gauge < station_count; gauge++) {
+      for (size_t i = 0; i < sizeof levels_and_flags / sizeof *levels_and_flags; i++) {
+        int size = sprintf(input, "%.*s%s %" PRId64 " %s\n%s", at, readings, stations[gauge].name,
+                           time, levels_and_flags[i], readings + at);
+        Run run = {.input = {.bytes = input, .size = size}};
+        run_daemon(&run);
+        assert(strcmp(run.stored, sound.stored) == 0);
+        assert(strcmp(run.errors, complaint) == 0 && run.status == 1);
+      }
+    }
+  }
+}
+
+static void test_believable_time(int64_t time) {
+  char input[64], point[64];
+  Run run = sound_run(input, sprintf(input, "vliet %" PRId64 " -420 0 0\n", time));
+  assert(memcmp(run.stored, point, sprintf(point, "vliet %" PRId64 " -420 0 0 move\n", time)) == 0);
+}
+
+// Times on both sides of the limit, at distances of every size, before and after the year 2038.
+static void test_times_by_the_clock(void) {
+  static const int64_t clocks[] = {0, 1800000000, INT32_MAX - 60, 5000000000};
+  for (size_t i = 0; i < sizeof clocks / sizeof *clocks; i++) {
+    system_clock = clocks[i];
+    for (int bit = 0; bit < 63; bit++) {
+      test_line_from_the_future(system_clock + 60 + (INT64_C(1) << bit));
+      test_believable_time(system_clock + 61 - (INT64_C(1) << bit));
+    }
+    test_line_from_the_future(INT64_MAX);
+    test_believable_time(INT64_MIN);
+  }
+}
+
+// The clock starts at 1800000000, and no reading is thinned away.
+static void expect_run(int64_t seconds_per_line, const char *input, const char *points,
+                       const char *errors) {
+  system_clock = 1800000000;
+  Run run = {
+    .input = {.bytes = input, .size = strlen(input), .seconds_per_line = seconds_per_line}};
+  run_daemon(&run);
+
+  char stored[sizeof run.stored];
+  sprintf(stored, "%s# schie: largest error 0.000 mm\n# vliet: largest error 0.000 mm\n", points);
+  assert(strcmp(run.stored, stored) == 0 && strcmp(run.errors, errors) == 0);
+  assert(run.status == (errors[0] != '\0'));
+}
+
+static void test_examples_of_times(void) {
+  expect_run(0, "vliet 1800000061 - 0 0\nvliet 1800000060 -420 0 0\n",
+             "vliet 1800000060 -420 0 0 move\n", "line 1: too far in the future\n");
+  expect_run(0, "vliet -9223372036854775808 -420 0 0\nvliet 1000000000 -400 0 0\n",
+             "vliet -9223372036854775808 -420 0 0 move\nvliet 1000000000 -400 0 0 move\n", "");
+
+  // Each line is judged by the clock when it's taken, which may have gone on or been set back.
+  expect_run(100, "vliet 1800000160 0 0 0\nvliet 1800000261 0 0 0\nvliet 1800000360 0 0 0\n",
+             "vliet 1800000160 0 0 0 move\nvliet 1800000360 0 0 0 move\n",
+             "line 2: too far in the future\n");
+  expect_run(-100, "vliet 1799999960 0 0 0\nvliet 1799999861 0 0 0\n",
+             "vliet 1799999960 0 0 0 move\n", "line 2: too far in the future\n");
+
+  // A damaged or malformed line is reported as that, whatever its time.
+  expect_run(0, "amstel 99999999999 0 0 0\nvliet 99999999999 0 0\nvliet 99999999999 0 0 0", "",
+             "line 1: not a reading of a known gauge\n"
+             "line 2: not a reading of a known gauge\n"
+             "line 3: cut short, or holds a zero byte\n");
+}
+
 int main(void) {
   test_disk_that_fills_for_a_moment();
   test_input_cut_short(false);
   test_input_cut_short(true);
   test_input_with_zeros();
+  test_times_by_the_clock();
+  test_examples_of_times();
 }
