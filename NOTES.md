@@ -1,7 +1,6 @@
 # Notes
 
 ## Open questions
-- **Should a time far in the future be refused?** One such reading is accepted as the end of an outage and returned as a point. Every true reading after it is then refused as out of order, until the daemon makes a new gauge, which the sample daemon never does. The library has no clock, so we leave that check to the daemon. The alternative is a setting for the longest believable silence.
 - **How much may be lost when the daemon is stopped?** Pending readings are only in memory. That's up to `max_pending` for each gauge, or an hour in the sample daemon, and they wait for as long as their gauge is silent. The sample only flushes when its input ends, so a signal, even SIGTERM, loses them. The alternative is for the daemon to flush on a timer and before it stops, at the cost of a point each time.
 
 ## Rules that must always hold
@@ -17,6 +16,7 @@
 10. A daemon that drops its gauges and its lists of points leaks no memory.
 11. The sample daemon stores nothing after a failed write. It says so and stops at once, with exit code 1.
 12. The sample daemon takes no reading from a line that lacks its newline or holds a zero byte, even the last line. It reports that line, goes on, and ends with exit code 1.
+13. The sample daemon refuses a reading, missing or not, that's more than 60 seconds ahead of the system clock when its line is taken. That leaves what's stored exactly as if the line had never come. It reports the line, goes on, and ends with exit code 1.
 
 ## Other rules
 - Touching a warning level is a crossing. Below, on and above are three sides, and any move between them is kept. There's no dead band, so ripple there is kept too.
@@ -28,3 +28,4 @@
 - Flagged readings count toward the reported error, which covers the gauge's whole life and is never reset.
 - After the daemon's clock is set back, readings are refused until it catches up. To go on at once, flush the gauge and make a new one, whose reported error starts again from 0.
 - A new gauge's first point is never joined to an earlier one.
+- The sample daemon gives one reason for refusing a line, the first that applies: damaged, malformed or of no known gauge, too far in the future, or not later than the reading before.

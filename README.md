@@ -14,6 +14,8 @@ dist/daemon < hosts/c/sample.txt
 
 [hosts/c/daemon.c](hosts/c/daemon.c) is a small caller with two gauges. It reads lines of `GAUGE TIME LEVEL QUALITY PUMPS`, and prints those that are kept. Each ends in `line` if it's joined to the gauge's point before, or else in `move`. It reports bad or damaged lines and goes on, but stops if it can't store a point. End its input to stop it, since a signal loses the pending readings.
 
+Its times are seconds since the start of 1970, UTC. It refuses a reading that's more than 60 seconds ahead of the system clock, so keep that clock right. A wrong time that isn't that far ahead is still believed, and its gauge then refuses the true readings up to that time. That's at most a minute of live readings, but may be all the rest of an old file. No time is refused for its age.
+
 ## Call it
 
 ```c
@@ -66,7 +68,7 @@ Times and levels are whole numbers, in units of your choice. A reading also has 
 | `max_gap` | A longer time between two readings is an outage. If it's left at 0, no lines are drawn |
 | `max_pending` | A point is kept as soon as this many readings wait, at 24 bytes each. If it's left at 0, every reading is kept |
 
-Check each time against your own clock before you push it, since one that's far in the future makes the gauge refuse the true readings after it.
+Check each time against your own clock before you push it, as the daemon does, since one that's far in the future makes the gauge refuse the true readings after it.
 
 Flush a gauge before you drop it, or its pending readings are lost. Drop each list of points once, and use a gauge from one thread at a time. Running out of memory aborts the process.
 
@@ -93,6 +95,7 @@ The proofs stop at the library's Stet source. They assume that memory lasts, and
 ## What's only tested
 
 - The C interface and the caller. test/hosts.sh runs the daemon, and checks a year of readings from C. It also cuts the daemon's input, damages it and fails its output, at each byte in turn.
+- That a line from the future changes nothing that's stored. test/hosts.sh sets the daemon's clock, and puts such a line before each of the others.
 - That gauges and lists of points leak no memory, and that a gauge doesn't grow with age. test/hosts.sh counts the library's blocks from C, and test/valgrind.sh runs that test and the daemon under valgrind, if it's installed.
 - The commands and the C example above, which test/readme.sh runs as they're written.
 

@@ -12,8 +12,9 @@
 #include <stdio.h>
 #include <stdlib.h>
 #include <string.h>
+#include <time.h>
 
-// Levels are in millimeters above NAP, and times are in seconds.
+// Levels are in millimeters above NAP, and times are in seconds since the start of 1970, UTC.
 static thinner_Warning schie_warnings[] = {
   {.level = -300, .margin = 20, .tolerance = 1},
   {.level = -550, .margin = 20, .tolerance = 1},
@@ -89,6 +90,13 @@ static void store(const Station *station, thinner_PointList points) {
   thinner_drop_PointList(&points);
 }
 
+static bool is_too_far_ahead(int64_t time) {
+  enum { max_seconds_ahead = 60 };
+  struct timespec now;  // The call time() can lag behind this clock, just after a second starts.
+  clock_gettime(CLOCK_REALTIME, &now);
+  return time > (int64_t)now.tv_sec + max_seconds_ahead;
+}
+
 // Returns why the line was refused, or NULL if it wasn't.
 static const char *take_line(char *line) {
   // Part of a line can look like a whole reading. The search stops at a zero byte, as parsing does.
@@ -97,6 +105,9 @@ static const char *take_line(char *line) {
   thinner_Reading reading;
   Station *station = parse_line(line, &reading);
   if (!station) return "not a reading of a known gauge";
+
+  // A gauge that took such a time would refuse every true reading until then.
+  if (is_too_far_ahead(reading.time)) return "too far in the future";
 
   thinner_PointListOrOutOfOrder result = thinner_Gauge_push(&station->gauge, &reading);
   if (result.kind != thinner_PointListOrOutOfOrder_ok) return "not later than the reading before";
