@@ -1,0 +1,79 @@
+#!/bin/sh
+# Stops the built daemon by a signal, while its input is still open.
+set -e
+
+# Scripts run side by side, so this one has its own build.
+out=dist/stop
+stet build --lib c thinner.stet -o $out
+cc -O2 -Wall -Wextra -Werror -iquote $out hosts/c/daemon.c $out/libthinner.a -o $out/daemon
+rm -f $out/*.fifo
+mkfifo $out/input.fifo
+
+# Starts the daemon, which stores its points in $1, and opens its input as descriptor 3.
+start() {
+  $out/daemon < $out/input.fifo > "$1" 2> $out/errors.txt &
+  daemon=$!
+  exec 3> $out/input.fifo
+}
+
+# Waits until a command succeeds. After 20 seconds it kills the daemon, and fails.
+wait_until() {
+  for _ in $(seq 2000); do
+    if "$@"; then return; fi
+    sleep 0.01
+  done
+  kill -KILL $daemon
+  echo "gave up waiting until: $*"
+  exit 1
+}
+
+has_ended() { ! grep -qs '(daemon) [^Z]' /proc/$daemon/stat; }
+has_read_all() { grep -qs '(daemon) S' /proc/$daemon/stat; }
+
+# Sends the signal $1, and requires the exit code $2.
+stop() {
+  kill -"$1" $daemon
+  wait_until has_ended
+  status=0
+  wait $daemon || status=$?
+  exec 3>&-
+  test $status = "$2" || { echo "after SIG$1, the exit code was $status"; exit 1; }
+}
+
+for signal in TERM INT; do
+  # The pending trend and the largest errors are stored.
+  start $out/stored.txt
+  awk 'BEGIN { for (t = 0; t < 3000; t++) print "vliet", t, -420 + int(t / 100), 0, 0 }' >&3
+  wait_until has_read_all
+  stop $signal 0
+  diff /dev/null $out/errors.txt
+  diff - $out/stored.txt <<'END'
+vliet 0 -420 0 0 move
+# schie: largest error 0.000 mm
+vliet 2999 -391 0 0 line
+# vliet: largest error 0.958 mm
+END
+
+  # The largest errors are stored even if no reading came.
+  start $out/stored.txt
+  wait_until has_read_all
+  stop $signal 0
+  diff /dev/null $out/errors.txt
+  diff - $out/stored.txt <<'END'
+# schie: largest error 0.000 mm
+# vliet: largest error 0.000 mm
+END
+
+  # Part of a line isn't taken for a pump switch.
+  start $out/stored.txt
+  printf 'vliet 0 -420 0 12\nvliet 1 -420 0 12\nvliet 2 -420 0 1' >&3
+  wait_until has_read_all
+  stop $signal 1
+  echo 'line 3: cut short, or holds a zero byte' | diff - $out/errors.txt
+  diff - $out/stored.txt <<'END'
+vliet 0 -420 0 12 move
+# schie: largest error 0.000 mm
+vliet 1 -420 0 12 line
+# vliet: largest error 0.000 mm
+END
+done
