@@ -93,6 +93,9 @@ grep -q 'store all the points' dist/errors.txt
 compile daemon_test
 dist/daemon_test
 
+compile stop_test
+dist/stop_test
+
 compile year_test
 dist/year_test
 

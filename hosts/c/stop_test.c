@@ -1,0 +1,215 @@
+// Runs the daemon's own main in a child process, and stops it by a signal at each byte of its input
+// and of its output. It has to print and exit just as if its input had ended there.
+
+#define _GNU_SOURCE  // For fopencookie and F_SETPIPE_SZ.
+
+#define main daemon_main
+#include "daemon.c"
+#undef main
+
+#include <assert.h>
+#include <fcntl.h>
+#include <signal.h>
+#include <sys/socket.h>
+#include <sys/wait.h>
+#include <unistd.h>
+
+// A crossing, a pump switch, an outage and a refusal, with readings pending at both gauges.
+static const char readings[] =
+  "schie 10 -340 0 12\n"
+  "vliet 10 -420 16 0\n"
+  "schie 11 -310 0 12\n"
+  "schie 12 -280 0 12\n"
+  "vliet 12 -421 16 0\n"
+  "schie 13 -281 0 128\n"
+  "schie 14 - 0 128\n"
+  "schie 15 -340 0 128\n"
+  "vliet 12 -420 16 0\n"
+  "schie 16 -341 0 128\n"
+  "vliet 16 -429 16 0\n";
+
+enum { readings_size = sizeof readings - 1 };
+
+typedef struct {
+  int reader, writer;
+} Channel;
+
+// The socket has time limits, since the system then restarts no call that a signal interrupts.
+static Channel open_channel(bool is_socket) {
+  int ends[2];
+  assert((is_socket ? socketpair(AF_UNIX, SOCK_STREAM, 0, ends) : pipe(ends)) == 0);
+  if (is_socket) {
+    struct timeval limit = {.tv_sec = 600};
+    assert(setsockopt(ends[0], SOL_SOCKET, SO_RCVTIMEO, &limit, sizeof limit) == 0);
+    assert(setsockopt(ends[1], SOL_SOCKET, SO_SNDTIMEO, &limit, sizeof limit) == 0);
+  }
+  return (Channel){.reader = ends[0], .writer = ends[1]};
+}
+
+typedef struct {
+  // Its points and its complaints both go to `output`, after `filler_size` bytes of the test's.
+  Channel input, output;
+  size_t filler_size;
+  // If it's not 0, this signal comes just before the read that follows `unread_size` bytes.
+  int signal_before_read;
+  size_t unread_size;
+  pid_t pid;
+} Daemon;
+
+static Daemon prepare(size_t input_size, bool is_socket) {
+  Daemon daemon = {
+    .input = open_channel(is_socket), .output = open_channel(is_socket), .unread_size = input_size};
+  assert(write(daemon.input.writer, readings, input_size) == (ssize_t)input_size);
+  return daemon;
+}
+
+static ssize_t read_after_signal(void *cookie, char *into, size_t room) {
+  Daemon *daemon = cookie;
+  if (daemon->unread_size == 0) raise(daemon->signal_before_read);
+  ssize_t size = read(STDIN_FILENO, into, room);
+  if (size > 0) daemon->unread_size -= size;
+  return size;
+}
+
+static void start(Daemon *daemon) {
+  daemon->pid = fork();
+  assert(daemon->pid != -1);
+  if (daemon->pid == 0) {
+    alarm(20);  // This ends a daemon that doesn't stop.
+    dup2(daemon->input.reader, STDIN_FILENO);
+    dup2(daemon->output.writer, STDOUT_FILENO);
+    dup2(daemon->output.writer, STDERR_FILENO);
+    close(daemon->input.writer);
+    if (daemon->signal_before_read) {
+      stdin = fopencookie(daemon, "r", (cookie_io_functions_t){.read = read_after_signal});
+    }
+    exit(daemon_main());
+  }
+  close(daemon->output.writer);
+}
+
+// Returns once the daemon is waiting to read or write, or has ended.
+static void await_rest(const Daemon *daemon) {
+  char path[32], state;
+  sprintf(path, "/proc/%d/stat", daemon->pid);
+  do {
+    usleep(100);
+    FILE *file = fopen(path, "r");
+    assert(file && fscanf(file, "%*d %*s %c", &state) == 1);
+    fclose(file);
+  } while (state != 'S' && state != 'Z');
+}
+
+typedef struct {
+  char printed[1024];
+  int status;
+} Outcome;
+
+// Takes the daemon's output until it exits.
+static Outcome finish(const Daemon *daemon) {
+  Outcome outcome = {0};
+  FILE *output = fdopen(daemon->output.reader, "r");
+  for (size_t i = 0; i < daemon->filler_size; i++) assert(getc(output) == 0);
+  size_t size = fread(outcome.printed, 1, sizeof outcome.printed - 1, output);
+  assert(feof(output) && size == strlen(outcome.printed));
+  assert(waitpid(daemon->pid, &outcome.status, 0) == daemon->pid);
+  fclose(output), close(daemon->input.reader), close(daemon->input.writer);
+  return outcome;
+}
+
+static Outcome outcome_of_ending(size_t input_size) {
+  Daemon daemon = prepare(input_size, false);
+  close(daemon.input.writer);
+  daemon.input.writer = -1;
+  start(&daemon);
+  Outcome outcome = finish(&daemon);
+  assert(WIFEXITED(outcome.status) && strstr(outcome.printed, "# vliet: largest error"));
+  return outcome;
+}
+
+static void expect_outcome(const Daemon *daemon, const Outcome *expected) {
+  Outcome outcome = finish(daemon);
+  assert(strcmp(outcome.printed, expected->printed) == 0 && outcome.status == expected->status);
+}
+
+static void test_stop_at_each_byte_of_input(int signal, bool is_socket) {
+  for (size_t size = 0; size <= readings_size; size++) {
+    Outcome expected = outcome_of_ending(size);
+
+    // The input is silent.
+    Daemon daemon = prepare(size, is_socket);
+    start(&daemon);
+    await_rest(&daemon);
+    kill(daemon.pid, signal);
+    expect_outcome(&daemon, &expected);
+
+    // The signal comes too late for any test before the read, and too early to interrupt it.
+    daemon = prepare(size, is_socket);
+    daemon.signal_before_read = signal;
+    start(&daemon);
+    expect_outcome(&daemon, &expected);
+
+    // The input doesn't pause. The daemon is frozen while the signal and more input both arrive.
+    daemon = prepare(size, is_socket);
+    start(&daemon);
+    await_rest(&daemon);
+    kill(daemon.pid, SIGSTOP);
+    assert(waitpid(daemon.pid, NULL, WUNTRACED) == daemon.pid);
+    kill(daemon.pid, signal);
+    assert(write(daemon.input.writer, readings, readings_size) == readings_size);
+    kill(daemon.pid, SIGCONT);
+    expect_outcome(&daemon, &expected);
+  }
+}
+
+static void fill_pipe(Daemon *daemon, size_t room) {
+  int capacity = fcntl(daemon->output.writer, F_SETPIPE_SZ, 1);
+  assert(capacity > (int)room);
+  daemon->filler_size = capacity - room;
+  char *filler = calloc(daemon->filler_size, 1);
+  assert(write(daemon->output.writer, filler, daemon->filler_size) == (ssize_t)daemon->filler_size);
+  free(filler);
+}
+
+static void fill_socket(Daemon *daemon) {
+  while (send(daemon->output.writer, "", 1, MSG_DONTWAIT) == 1) daemon->filler_size++;
+}
+
+// Storage takes nothing more until both signals have come.
+static void expect_outcome_of_two_signals(Daemon *daemon, int first, int second,
+                                          const Outcome *expected) {
+  start(daemon);
+  await_rest(daemon);
+  kill(daemon->pid, first);
+  await_rest(daemon);
+  kill(daemon->pid, second);
+  await_rest(daemon);
+  expect_outcome(daemon, expected);
+}
+
+// The daemon has read all its input at once, so whole lines are still waiting to be taken.
+static void test_stop_while_storage_is_slow(size_t input_size, int first, int second) {
+  Outcome expected = outcome_of_ending(input_size);
+  for (size_t room = 0; room <= strlen(expected.printed); room++) {
+    Daemon daemon = prepare(input_size, false);
+    fill_pipe(&daemon, room);
+    expect_outcome_of_two_signals(&daemon, first, second, &expected);
+  }
+
+  Daemon daemon = prepare(input_size, true);
+  fill_socket(&daemon);
+  expect_outcome_of_two_signals(&daemon, first, second, &expected);
+}
+
+int main(void) {
+  static const int signals[] = {SIGTERM, SIGINT};
+  size_t size_before_refusal = strstr(readings, "vliet 12 -420") - readings;
+  for (int i = 0; i < 2; i++) {
+    test_stop_at_each_byte_of_input(signals[i], false);
+    test_stop_at_each_byte_of_input(signals[i], true);
+    for (int j = 0; j < 2; j++) {
+      test_stop_while_storage_is_slow(size_before_refusal, signals[i], signals[j]);
+      test_stop_while_storage_is_slow(readings_size - 2, signals[i], signals[j]);
+    }
+  }
+}
