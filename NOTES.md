@@ -1,7 +1,7 @@
 # Notes
 
 ## Open questions
-- **How much may be lost when the daemon is stopped?** Pending readings are only in memory. That's up to `max_pending` for each gauge, or an hour in the sample daemon, and they wait for as long as their gauge is silent. The sample only flushes when its input ends, so a signal, even SIGTERM, loses them. The alternative is for the daemon to flush on a timer and before it stops, at the cost of a point each time.
+None.
 
 ## Rules that must always hold
 1. The redrawn trend is within tolerance of every good reading, and within the tighter one near a warning level.
@@ -17,6 +17,7 @@
 11. The sample daemon stores nothing after a failed write. It says so and stops at once, with exit code 1.
 12. The sample daemon takes no reading from a line that lacks its newline or holds a zero byte, even the last line. It reports that line, goes on, and ends with exit code 1.
 13. The sample daemon refuses a reading, missing or not, that's more than 60 seconds ahead of the system clock when its line is taken. That leaves what's stored exactly as if the line had never come. It reports the line, goes on, and ends with exit code 1.
+14. Stopping the sample daemon by SIGTERM or SIGINT stores exactly what ending its input at that place would, with the same exit code. It waits for no more input, and neither slow storage nor a second signal changes the outcome.
 
 ## Other rules
 - Touching a warning level is a crossing. Below, on and above are three sides, and any move between them is kept. There's no dead band, so ripple there is kept too.

@@ -2,17 +2,21 @@
 //
 //     GAUGE TIME LEVEL QUALITY PUMPS
 //
-// with "-" for a missing level, and it stores the kept points on standard output.
+// with "-" for a missing level, and it stores the kept points on standard output. SIGTERM and
+// SIGINT end its input.
 
 #include "thinner.h"
 
 #include <errno.h>
+#include <fcntl.h>
 #include <inttypes.h>
+#include <signal.h>
 #include <stdarg.h>
 #include <stdio.h>
 #include <stdlib.h>
 #include <string.h>
 #include <time.h>
+#include <unistd.h>
 
 // Levels are in millimeters above NAP, and times are in seconds since the start of 1970, UTC.
 static thinner_Warning schie_warnings[] = {
@@ -36,6 +40,50 @@ static Station stations[] = {
 };
 
 enum { station_count = sizeof stations / sizeof stations[0] };
+
+static sigset_t stop_signals;
+static volatile sig_atomic_t is_stopping;
+// A descriptor that's always at its end.
+static int ended_input;
+
+// A stop really ends the input. What was read is still in stdin's buffer, and the next read finds
+// the end. A flag alone would miss a signal that came between its test and the read.
+static void end_input(int signal_number) {
+  (void)signal_number;
+  int saved_errno = errno;
+  is_stopping = true;
+  dup2(ended_input, STDIN_FILENO);
+  errno = saved_errno;
+}
+
+// Returns false if the system has no descriptors to spare.
+static bool handle_signals(void) {
+  int ends[2];
+  if (pipe(ends) == -1) return false;
+  // It mustn't stand in for a standard stream that was left closed.
+  ended_input = fcntl(ends[0], F_DUPFD, STDERR_FILENO + 1);
+  close(ends[0]);
+  close(ends[1]);
+  if (ended_input == -1) return false;
+
+  sigemptyset(&stop_signals);
+  sigaddset(&stop_signals, SIGTERM);
+  sigaddset(&stop_signals, SIGINT);
+  struct sigaction stop = {.sa_handler = end_input, .sa_flags = SA_RESTART};
+  sigemptyset(&stop.sa_mask);
+  sigaction(SIGTERM, &stop, NULL);
+  sigaction(SIGINT, &stop, NULL);
+  sigprocmask(SIG_UNBLOCK, &stop_signals, NULL);
+  return true;
+}
+
+// Returns false at the end of the input.
+static bool read_line(char **line, size_t *capacity) {
+  bool has_line = getline(line, capacity, stdin) != -1;
+  // Some reads fail in spite of SA_RESTART, such as one from a socket with a time limit.
+  if (is_stopping && ferror(stdin) && errno == EINTR) clearerr(stdin);
+  return has_line;
+}
 
 static const char blanks[] = " \t\r\n";
 
@@ -71,11 +119,15 @@ static Station *parse_line(char *line, thinner_Reading *reading) {
 // Nothing is stored after a failed write, since a later line would be drawn across the lost points.
 __attribute__((format(printf, 1, 2))) static void store_text(const char *format, ...) {
   if (ferror(stdout)) return;
+
+  // A stop waits for the write, since not all storage restarts one that's interrupted.
+  sigprocmask(SIG_BLOCK, &stop_signals, NULL);
   va_list arguments;
   va_start(arguments, format);
   vprintf(format, arguments);
   va_end(arguments);
   fflush(stdout);
+  sigprocmask(SIG_UNBLOCK, &stop_signals, NULL);
 }
 
 // Stores the points, and frees their list.
@@ -124,6 +176,11 @@ static void shut_down(Station *station) {
 }
 
 int main(void) {
+  if (!handle_signals()) {
+    perror("couldn't prepare for a stop");
+    return EXIT_FAILURE;
+  }
+
   for (int i = 0; i < station_count; i++) {
     thinner_Gauge_new(&stations[i].settings, &stations[i].gauge);
   }
@@ -131,7 +188,7 @@ int main(void) {
   int status = EXIT_SUCCESS;
   char *line = NULL;
   size_t capacity = 0;
-  for (size_t number = 1; !ferror(stdout) && getline(&line, &capacity, stdin) != -1; number++) {
+  for (size_t number = 1; !ferror(stdout) && read_line(&line, &capacity); number++) {
     const char *refusal = take_line(line);
     if (refusal) {
       fprintf(stderr, "line %zu: %s\n", number, refusal);
@@ -139,6 +196,7 @@ int main(void) {
     }
   }
   free(line);
+  close(ended_input);
 
   for (int i = 0; i < station_count; i++) shut_down(&stations[i]);
   if (ferror(stdout) || ferror(stdin)) {
