@@ -90,6 +90,13 @@ awk 'BEGIN { for (time = 0; ; time++) print "vliet", time, 0, 0, 0 }' \
 test "$status" = 1
 grep -q 'store all the points' dist/errors.txt
 
+# Nor does it die without a word when its file reaches a size limit.
+status=0
+awk 'BEGIN { for (time = 0; ; time++) print "vliet", time, 0, 0, 0 }' \
+  | (ulimit -f 1 && timeout 20 dist/daemon > dist/stored.txt 2> dist/errors.txt) || status=$?
+test "$status" = 1
+grep -q 'store all the points' dist/errors.txt
+
 compile daemon_test
 dist/daemon_test
 

@@ -7,7 +7,7 @@ out=dist/stop
 stet build --lib c thinner.stet -o $out
 cc -O2 -Wall -Wextra -Werror -iquote $out hosts/c/daemon.c $out/libthinner.a -o $out/daemon
 rm -f $out/*.fifo
-mkfifo $out/input.fifo
+mkfifo $out/input.fifo $out/output.fifo
 
 # Starts the daemon, which stores its points in $1, and opens its input as descriptor 3.
 start() {
@@ -76,4 +76,13 @@ vliet 0 -420 0 12 move
 vliet 1 -420 0 12 line
 # vliet: largest error 0.000 mm
 END
+
+  # Storage takes the first point, and then goes away.
+  start $out/output.fifo
+  printf 'vliet 0 -420 0 0\nvliet 1 -419 0 0\nvliet 2 -418 0 0\n' >&3
+  timeout 20 head -n 1 $out/output.fifo > $out/stored.txt
+  wait_until has_read_all
+  stop $signal 1
+  grep -q 'store all the points' $out/errors.txt
+  echo 'vliet 0 -420 0 0 move' | diff - $out/stored.txt
 done
