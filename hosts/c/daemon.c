@@ -74,6 +74,10 @@ static bool handle_signals(void) {
   sigaction(SIGTERM, &stop, NULL);
   sigaction(SIGINT, &stop, NULL);
   sigprocmask(SIG_UNBLOCK, &stop_signals, NULL);
+
+  // A write to a closed pipe, or past a file's size limit, then fails like any other.
+  signal(SIGPIPE, SIG_IGN);
+  signal(SIGXFSZ, SIG_IGN);
   return true;
 }
 
