@@ -16,7 +16,7 @@ dist/daemon < hosts/c/sample.txt
 
 Its times are seconds since the start of 1970, UTC. It refuses a reading that's more than 60 seconds ahead of the system clock, so keep that clock right. A wrong time that isn't that far ahead is still believed, and its gauge then refuses the true readings up to that time. That's at most a minute of live readings, but may be all the rest of an old file. No time is refused for its age.
 
-To stop it, end its input, or send it SIGTERM or SIGINT. A signal ends the input at what the daemon has read so far, which may be in mid-line. It then stores each gauge's pending trend and largest error, and exits with 0, or with 1 if it refused a line or couldn't read or store. It waits for slow storage, but not for more input, and a second signal changes nothing. To lose nothing that's still on its way, stop the sender first.
+To stop it, end its input, or send it SIGTERM or SIGINT. A signal ends the input at what the daemon has read so far, which may be in mid-line. It then stores each gauge's pending trend and largest error, and exits with 0, or with 1 if it refused a line or couldn't read or store. It waits for slow storage, but not for more input, and a second signal changes nothing. Lines that were sent but not yet read don't count, so to keep those too, end the input instead.
 
 A kill (SIGKILL, or another fatal signal) or a power cut still loses the largest errors, any lines that were read but not yet taken, and each gauge's readings since its last stored point. That's up to 3,600 readings a gauge, or an hour at one a second. There's no flush on a timer, so a silent gauge's may be much older. The daemon doesn't sync its output, so a power cut also loses the points that storage hadn't yet made safe.
 
