@@ -18,6 +18,13 @@ None.
 12. The sample daemon takes no reading from a line that lacks its newline or holds a zero byte, even the last line. It reports that line, goes on, and ends with exit code 1.
 13. The sample daemon refuses a reading, missing or not, that's more than 60 seconds ahead of the system clock when its line is taken. That leaves what's stored exactly as if the line had never come. It reports the line, goes on, and ends with exit code 1.
 14. Stopping the sample daemon by SIGTERM or SIGINT stores exactly what ending its input at that place would, with the same exit code. It waits for no more input, and neither slow storage nor a second signal changes the outcome.
+15. Read back from a flushed gauge's points, every reading's level is within its tolerance, and no level is given inside an outage.
+16. Thinning changes no count. Watching the gauge's own warning levels, a report has exactly the counts that keeping every reading would give.
+17. Two adjoining periods' counts add up to those of the whole.
+18. A list of points is refused, at the first wrong one, exactly when a point isn't later than the one before, or is joined though it or the one before is missing or their qualities differ. The first point's join is ignored.
+19. Any times and levels that a gauge accepts can be read back. While memory lasts, no points and no question can crash the caller.
+20. A question's cost doesn't grow with the period's length in time, or much with the points outside it.
+21. Given a damaged or malformed line, or a refused point, the sample reporter names the line, prints no report, and exits with 1.
 
 ## Other rules
 - Touching a warning level is a crossing. Below, on and above are three sides, and any move between them is kept. There's no dead band, so ripple there is kept too.
@@ -30,3 +37,7 @@ None.
 - After the daemon's clock is set back, readings are refused until it catches up. To go on at once, flush the gauge and make a new one, whose reported error starts again from 0.
 - A new gauge's first point is never joined to an earlier one.
 - The sample daemon gives one reason for refusing a line, the first that applies: damaged, malformed or of no known gauge, too far in the future, or not later than the reading before.
+- The mean is that of the exact line, and not of the rounded levels. It's exact whenever that's a whole number of thousandths.
+- The first point of a list is never a pump start, since it has no point before. The point before a period's first may lie outside the period.
+- The sample reporter names only the first wrong line. A damaged `#` line is wrong too, and so are a blank line and a malformed line of another gauge. Other gauges' points aren't checked for their order or joins.
+- The sample reporter doesn't know the daemon's gauges. A name that has no points gets reports without any level.
