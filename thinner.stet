@@ -8,6 +8,7 @@
 must not panic
 
 import ./fan { Fan, has_slope }
+import ./history  // This puts its exports in the library too.
 import ./longest { are_longest, longest_in_run_is_longest, required_end_is_longest, stay_longest }
 import ./reading { Point, Reading, is_in_order }
 import ./settings { Settings }

@@ -1,0 +1,66 @@
+// Reads levels and reports back from the points that a gauge kept.
+
+// A panic would abort the caller.
+must not panic
+
+import ./line { Line }
+import ./reading { Point }
+import ./slopes { Slope }
+
+// A list of points was refused. The first wrong one is at `position`, counted from 0.
+pub data WrongPoint { position: Size }
+
+// The redrawn trend at one time.
+pub data Level {
+  // In thousandths of a level's unit, rounded to the nearest, with halves upward.
+  thousandths: Int,
+  // These two are those of the last point at or before that time.
+  quality: u32,
+  pumps: u32,
+}
+
+// One gauge's stored points.
+pub type History { points: List<Point> }
+
+fn can_follow(before: Point, point: Point) -> Bool {
+  (from, to) = (before.reading, point.reading)
+  can_join = from.has_level() and to.has_level() and from.quality == to.quality
+  from.time < to.time and (can_join or not point.is_joined)
+}
+
+// Makes a history, with its own copy of one gauge's points, oldest first. The first point's join is
+// ignored, since an extract may begin anywhere.
+export fn History.open(points: [Point]) -> History fails WrongPoint {
+  for position in 1..points.size {
+    if not can_follow(points[position - 1], points[position]) { fail WrongPoint { position } }
+  }
+
+  History { points: copy points }
+}
+
+// The level at a time, or none if there's neither a line nor a point that has a level.
+export fn History.level_at(self, time: Int) -> Level? {
+  later = @points.partition_point(point => point.reading.time <= time)
+  if later == 0 { return none }
+
+  line = try @line_from(later - 1)
+  if not line.covers(time) { return none }
+  Level {
+    thousandths: line.thousandths_at(time),
+    quality: line.from.quality,
+    pumps: line.from.pumps,
+  }
+}
+
+// What's drawn from one point up to, but without, the next.
+fn History.line_from(self, position: Size) -> Line? {
+  proved require position < @points.size
+
+  from = @points[position].reading
+  if from.is_missing { return none }
+  if @points.get(position + 1) is some(next) and next.is_joined {
+    return Line { from, slope: Slope.between(from, next.reading) }
+  }
+
+  Line.dot(from)
+}

@@ -1,0 +1,104 @@
+import ./reading { Reading }
+
+// Reads points that are written `TIME LEVEL QUALITY PUMPS`, and then `line` or `move`.
+fn points_of(lines: [Str]) -> List<Point> {
+  lines.map(line => {
+    [time, level, quality, pumps, join] = line.words().list() else panic("not a point")
+    reading = Reading {
+      time: number(time),
+      level: if level == "-" { 0 } else { i32(number(level)) },
+      quality: u32(number(quality)),
+      pumps: u32(number(pumps)),
+      is_missing: level == "-",
+    }
+
+    Point { reading, is_joined: join == "line" }
+  })
+}
+
+fn number(word: Str) -> Int { word.to_int() else panic("not a number") }
+
+fn history_of(lines: [Str]) -> History { History.open(points_of(lines)) }
+
+// What the sample daemon stores for schie from its sample input.
+fn schie() -> History {
+  history_of([
+    "0 -340 0 0 move",
+    "9 -303 0 0 line",
+    "10 -299 0 0 line",
+    "13 -293 0 0 line",
+    "14 -293 0 1 line",
+    "17 -296 0 1 line",
+    "18 - 0 1 move",
+    "21 - 0 1 move",
+    "22 -310 1 1 move",
+    "24 -313 1 1 line",
+    "25 -314 0 1 move",
+    "27 -317 0 1 line",
+  ])
+}
+
+fn two_pumps() -> History {
+  history_of([
+    "0 -400 0 1 move",
+    "4 -400 0 2147483648 line",
+    "20 -400 0 2147483649 move",
+    "22 -400 0 2147483649 line",
+  ])
+}
+
+fn widest_line() -> History {
+  history_of([
+    "-9223372036854775808 -2147483648 0 0 move",
+    "9223372036854775807 2147483647 0 0 line",
+  ])
+}
+
+test "a level is a point's own, or on the line between two" {
+  history = schie()
+  for (time, thousandths) in [(0, -340000), (1, -335889), (5, -319444), (17, -296000)] {
+    expect history.level_at(time)?.thousandths == thousandths
+  }
+
+  expect history.level_at(27)?.thousandths == -317000
+  expect history.level_at(23) == Level { thousandths: -311500, quality: 1, pumps: 1 }
+}
+
+test "there's no level before the first point, in an outage or after the last point" {
+  expect schie().level_at(each(-1, 18, 19, 21, 28)) is none
+  expect two_pumps().level_at(10) is none
+  expect History.open([]).level_at(0) is none
+}
+
+test "half a thousandth is rounded upward" {
+  expect history_of(["0 -420 0 0 move", "16 -419 0 0 line"]).level_at(1)?.thousandths == -419937
+  expect history_of(["0 420 0 0 move", "16 419 0 0 line"]).level_at(1)?.thousandths == 419938
+}
+
+test "a line has the pumps of the point that it starts from" {
+  expect two_pumps().level_at(3)?.pumps == 1
+  expect two_pumps().level_at(4)?.pumps == 2147483648
+}
+
+test "a line may span all times and all levels" {
+  history = widest_line()
+  expect history.level_at(0)?.thousandths == -500
+  expect history.level_at(Int.min_value())?.thousandths == -2147483648000
+  expect history.level_at(Int.max_value())?.thousandths == 2147483647000
+}
+
+test "a point that's out of order or wrongly joined is refused" {
+  wrong = each("0 -400 0 0 move", "-1 -400 0 0 move", "5 - 0 0 line", "5 -400 2 0 line")
+  expect history_of(["0 -400 0 0 move", wrong]) fails WrongPoint { position: 1 }
+  expect history_of(["0 - 0 0 move", "5 -400 0 0 line"]) fails WrongPoint { position: 1 }
+}
+
+test "a refusal names the first wrong point" {
+  lines = ["0 1 0 0 move", "1 1 0 0 line", "2 1 1 0 line", "2 1 1 0 move"]
+  expect history_of(lines) fails WrongPoint { position: 2 }
+}
+
+test "the first point's join is ignored" {
+  history = history_of([each("5 -400 0 0 line", "5 - 0 0 line"), "6 -400 0 0 move"])
+  expect history.level_at(4) is none and history.level_at(6)?.thousandths == -400000
+}

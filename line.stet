@@ -1,0 +1,28 @@
+// One straight piece of a redrawn trend, in exact arithmetic.
+
+import ./reading { Reading }
+import ./slopes { Slope }
+
+// It covers `slope.run` whole times, the first of which is that of `from`.
+pub data Line { from: Reading, slope: Slope }
+
+// The line of a point that no other is joined to, which covers just that point's time.
+pub fn Line.dot(reading: Reading) -> Line {
+  Line { from: reading, slope: Slope { rise: 0, run: 1 } }
+}
+
+pub fn Line.covers(self, time: Int) -> Bool { 0 <= i128(time) - @from.time < @slope.run }
+
+// The level at a time, multiplied by the slope's run, which keeps it whole.
+fn Line.height(self, time: Int) -> i128 {
+  proved require @covers(time)
+
+  i128(@from.level) * @slope.run + i128(@slope.rise) * (i128(time) - @from.time)
+}
+
+// The level at a time, rounded to the nearest thousandth, with halves upward.
+pub fn Line.thousandths_at(self, time: Int) -> Int {
+  proved require @covers(time)
+
+  Int((2000 * @height(time) + @slope.run).floor_div(2 * i128(@slope.run)))
+}
