@@ -4,11 +4,15 @@
 must not panic
 
 import ./line { Line }
-import ./reading { Point }
+import ./reading { Point, pump_count }
+import ./report { Query, Report, Tally, add_to_pumps }
 import ./slopes { Slope }
 
 // A list of points was refused. The first wrong one is at `position`, counted from 0.
 pub data WrongPoint { position: Size }
+
+// A query was refused, because its period ends before it starts.
+pub data EndBeforeStart {}
 
 // The redrawn trend at one time.
 pub data Level {
@@ -50,6 +54,39 @@ export fn History.level_at(self, time: Int) -> Level? {
     quality: line.from.quality,
     pumps: line.from.pumps,
   }
+}
+
+// Reports on a period. That takes a binary search, and then one step for each point in the period.
+export fn History.report(self, query: Query) -> Report fails EndBeforeStart {
+  if query.end < query.start { fail EndBeforeStart {} }
+
+  // The line from the last point before the period may reach into it.
+  (low, high) = (@count_before(query.start), @count_before(query.end))
+  var tally = Tally {}
+  for position in max(low - 1, 0)..high {
+    line = @line_from(position) else continue
+    (start, end) = (max(line.from.time, query.start), Int(min(line.end(), query.end)))
+    if start < end { tally.add(query, line, start, end - 1) }
+  }
+
+  tally.finish(query, @pump_starts(low, high))
+}
+
+fn History.count_before(self, time: Int) -> Size {
+  @points.partition_point(point => point.reading.time < time)
+}
+
+// How often each pump starts at the points from position `low` up to, but without, `high`.
+fn History.pump_starts(self, low: Size, high: Size) -> [u64; pump_count] {
+  proved require high <= @points.size
+
+  var starts: [u64; pump_count] = [0; pump_count]
+  for position in max(low, 1)..high {
+    started = @points[position].reading.pumps & ~@points[position - 1].reading.pumps
+    add_to_pumps(edit starts, started, 1)
+  }
+
+  starts
 }
 
 // What's drawn from one point up to, but without, the next.

@@ -102,3 +102,54 @@ test "the first point's join is ignored" {
   history = history_of([each("5 -400 0 0 line", "5 - 0 0 line"), "6 -400 0 0 move"])
   expect history.level_at(4) is none and history.level_at(6)?.thousandths == -400000
 }
+
+fn Report.times(self) -> (u64, u64, u64) { (@good, @flagged, @no_level) }
+
+// The number, time and starts of each pump that has any.
+fn Report.pumps(self) -> List<(Int, u64, u64)> {
+  List
+    .filled_by(pump_count, pump => (pump, @pump_times[pump], @pump_starts[pump]))
+    .filter(((_, time, starts)) => time > 0 or starts > 0)
+}
+
+fn schie_report(start: Int, end: Int, bad_flags: u32 = 1) -> Report {
+  schie().report(Query { start, end, bad_flags })
+}
+
+test "each time in a period is good, flagged or without a level" {
+  expect schie_report(0, 30).times() == (21, 3, 6)
+  expect schie_report(0, 30, bad_flags: each(0, 2)).times() == (24, 0, 6)
+  expect schie_report(0, 14).times() == (14, 0, 0)
+  expect schie_report(14, 30).times() == (7, 3, 6)
+  expect schie_report(3, 6).times() == (3, 0, 0)
+  expect schie_report(18, 25).times() == (0, 3, 4)
+  expect two_pumps().report(Query { start: 0, end: 23 }).times() == (8, 0, 15)
+  expect History.open([]).report(Query { start: 0, end: 30 }).times() == (0, 0, 30)
+}
+
+test "a pump's time is counted wherever there's a level" {
+  expect schie_report(0, 30, bad_flags: each(0, 1)).pumps() == [(0, 10, 1)]
+  expect schie_report(0, 14).pumps() == []
+  expect schie_report(14, 30).pumps() == [(0, 10, 1)]
+  expect schie_report(3, 6).pumps() == []
+  expect schie_report(18, 25).pumps() == [(0, 3, 0)]
+  expect two_pumps().report(Query { start: 0, end: 23 }).pumps() == [(0, 7, 1), (31, 4, 1)]
+}
+
+test "a pump starts even at a missing point, but not at the first point" {
+  history = history_of(["0 1 0 1 move", "1 - 0 3 move", "2 1 4 7 move"])
+  expect history.report(Query { start: 0, end: 2 }).pumps() == [(0, 1, 0), (1, 0, 1)]
+}
+
+test "a period may be empty, but mayn't end before it starts" {
+  report = schie_report(5, 5)
+  expect report.times() == (0, 0, 0) and report.pumps() == []
+  expect schie_report(14, 14).pumps() == []
+  expect schie_report(6, 5) fails EndBeforeStart {}
+}
+
+test "a period may span all times" {
+  query = Query { start: Int.min_value(), end: Int.max_value() }
+  expect widest_line().report(query).times() == (18446744073709551615, 0, 0)
+  expect History.open([]).report(query).times() == (0, 0, 18446744073709551615)
+}

@@ -11,7 +11,9 @@ pub fn Line.dot(reading: Reading) -> Line {
   Line { from: reading, slope: Slope { rise: 0, run: 1 } }
 }
 
-pub fn Line.covers(self, time: Int) -> Bool { 0 <= i128(time) - @from.time < @slope.run }
+pub fn Line.end(self) -> i128 { i128(@from.time) + @slope.run }
+
+pub fn Line.covers(self, time: Int) -> Bool { @from.time <= time < @end() }
 
 // The level at a time, multiplied by the slope's run, which keeps it whole.
 fn Line.height(self, time: Int) -> i128 {

@@ -16,6 +16,13 @@ pub data Reading {
 
 pub fn Reading.has_level(self) -> Bool { not @is_missing }
 
+pub const pump_count = 32
+
+pub type Pump = Int where 0 <= it < pump_count
+
+// Whether a reading's `pumps` say that this one runs.
+pub fn runs(pumps: u32, pump: Pump) -> Bool { ((pumps >> pump) & 1) == 1 }
+
 // A reading that was kept.
 pub data Point {
   reading: Reading,
