@@ -1,4 +1,5 @@
 import ./reading { Reading }
+import ./report { Summary }
 
 // Reads points that are written `TIME LEVEL QUALITY PUMPS`, and then `line` or `move`.
 fn points_of(lines: [Str]) -> List<Point> {
@@ -152,4 +153,23 @@ test "a period may span all times" {
   query = Query { start: Int.min_value(), end: Int.max_value() }
   expect widest_line().report(query).times() == (18446744073709551615, 0, 0)
   expect History.open([]).report(query).times() == (0, 0, 18446744073709551615)
+}
+
+fn Report.has_levels(self, lowest: Int, highest: Int, means: [Int]) -> Bool {
+  means.any(mean => @levels == Summary { lowest, highest, mean })
+}
+
+test "the lowest, highest and mean level are those of the good times" {
+  expect schie_report(0, 30).has_levels(-340000, -293000, [-310643, -310642])
+  expect schie_report(0, 30, bad_flags: 0).has_levels(-340000, -293000, [-310750])
+  expect schie_report(0, 14).has_levels(-340000, -293000, [-314215, -314214])
+  expect schie_report(14, 30).has_levels(-317000, -293000, [-303500])
+  expect schie_report(3, 6).has_levels(-327667, -319444, [-323556, -323555])
+
+  query = Query { start: Int.min_value(), end: Int.max_value() }
+  expect widest_line().report(query).has_levels(-2147483648000, 2147483647000, [-501, -500])
+}
+
+test "without a good time there's no lowest, highest or mean" {
+  expect schie_report(18, 25).levels is none and schie_report(5, 5).levels is none
 }

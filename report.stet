@@ -11,11 +11,22 @@ pub data Query {
   bad_flags: u32 = 0,
 }
 
+// Levels in thousandths of a unit.
+pub data Summary {
+  // These two are rounded to the nearest, with halves upward.
+  lowest: Int,
+  highest: Int,
+  // Each time weighs the same. It may be rounded up or down.
+  mean: Int,
+}
+
 pub data Report {
   // How many of the period's times have a level with no bad flag, one with a bad flag, and none.
   good: u64,
   flagged: u64,
   no_level: u64,
+  // The levels at the good times, or none if there are no such times.
+  levels: Summary?,
   // For each pump, at how many good or flagged times it ran. Pump 0 is the lowest bit.
   pump_times: [u64; pump_count],
   // For each pump, the points in the period where it runs, and didn't at the point before.
@@ -23,7 +34,15 @@ pub data Report {
 }
 
 // The figures for the part of a period that has been added so far.
-pub data Tally { good: u64 = 0, flagged: u64 = 0, pump_times: [u64; pump_count] = [0; pump_count] }
+pub data Tally {
+  good: u64 = 0,
+  flagged: u64 = 0,
+  lowest: Int = Int.max_value(),
+  highest: Int = Int.min_value(),
+  // The sum of the good times' levels, in half thousandths. Each counts less than a half too low.
+  total_halves: i128 = 0,
+  pump_times: [u64; pump_count] = [0; pump_count],
+}
 
 // Adds the times on a line from `first` to `last`, inclusive.
 pub fn Tally.add(edit self, query: Query, line: Line, first: Int, last: Int) {
@@ -37,6 +56,10 @@ pub fn Tally.add(edit self, query: Query, line: Line, first: Int, last: Int) {
   }
 
   @good += count
+  (at_first, at_last) = (line.thousandths_at(first), line.thousandths_at(last))
+  @lowest = min(@lowest, min(at_first, at_last))
+  @highest = max(@highest, max(at_first, at_last))
+  @total_halves += i128(line.mean_halves(first, last)) * count
 }
 
 // Adds `count` to the total of each pump that has its bit in `pumps`.
@@ -53,7 +76,17 @@ pub fn Tally.finish(self, query: Query, pump_starts: [u64; pump_count]) -> Repor
     good: @good,
     flagged: @flagged,
     no_level: u64(i128(query.end) - query.start - @good - @flagged),
+    levels: @summary(),
     pump_times: @pump_times,
     pump_starts,
   }
+}
+
+fn Tally.summary(self) -> Summary? {
+  if @good == 0 { return none }
+
+  // The exact sum can need more than 128 bits. This one's mean is less than half a thousandth too
+  // low, so rounding it to the nearest gives the exact mean, rounded either up or down.
+  mean = Int((@total_halves + @good).floor_div(2 * i128(@good)))
+  Summary { lowest: @lowest, highest: @highest, mean }
 }
