@@ -62,7 +62,7 @@ export fn History.report(self, query: Query) -> Report fails EndBeforeStart {
 
   // The line from the last point before the period may reach into it.
   (low, high) = (@count_before(query.start), @count_before(query.end))
-  var tally = Tally {}
+  var tally = Tally.new(query)
   for position in max(low - 1, 0)..high {
     line = @line_from(position) else continue
     (start, end) = (max(line.from.time, query.start), Int(min(line.end(), query.end)))

@@ -114,7 +114,7 @@ fn Report.pumps(self) -> List<(Int, u64, u64)> {
 }
 
 fn schie_report(start: Int, end: Int, bad_flags: u32 = 1) -> Report {
-  schie().report(Query { start, end, bad_flags })
+  schie().report(Query { start, end, watched: [-300], bad_flags })
 }
 
 test "each time in a period is good, flagged or without a level" {
@@ -172,4 +172,30 @@ test "the lowest, highest and mean level are those of the good times" {
 
 test "without a good time there's no lowest, highest or mean" {
   expect schie_report(18, 25).levels is none and schie_report(5, 5).levels is none
+}
+
+fn Report.sides(self) -> List<(u64, u64)> { @watched.map(sides => (sides.above, sides.below)) }
+
+test "good times are counted above and below a watched level" {
+  expect schie_report(0, 30).sides() == [(8, 13)]
+  expect schie_report(0, 30, bad_flags: 0).sides() == [(8, 16)]
+  expect schie_report(0, 14).sides() == [(4, 10)]
+  expect schie_report(14, 30).sides() == [(4, 3)]
+  expect schie_report(3, 6).sides() == [(0, 3)]
+  expect schie_report(18, 25).sides() == [(0, 0)]
+  expect schie_report(5, 5).sides() == [(0, 0)]
+
+  query = Query { start: Int.min_value(), end: Int.max_value(), watched: [0] }
+  expect widest_line().report(query).sides() == [(9223372034707292158, 9223372039002259456)]
+}
+
+test "watched levels keep their order, and a time on one is on neither side" {
+  query = Query { start: 0, end: 23, watched: [-399, -400, -401, -399] }
+  expect two_pumps().report(query).sides() == [(0, 8), (0, 0), (8, 0), (0, 8)]
+}
+
+test "a side is judged before rounding" {
+  history = history_of(["0 -300 0 0 line", "10000 -299 0 0 line"])
+  report = history.report(Query { start: 0, end: 3, watched: [-300] })
+  expect report.has_levels(-300000, -300000, [-300000, -299999]) and report.sides() == [(2, 0)]
 }

@@ -35,3 +35,24 @@ pub fn Line.mean_halves(self, first: Int, last: Int) -> Int {
 
   Int((1000 * (@height(first) + @height(last))).floor_div(@slope.run))
 }
+
+// How many times are above a level, and how many below. A time that's on it is neither.
+pub data Sides { above: u64 = 0, below: u64 = 0 }
+
+// Judges the times from `first` to `last` by their exact levels.
+pub fn Line.sides(self, level: i32, first: Int, last: Int) -> Sides {
+  proved require first <= last and @covers(first) and @covers(last)
+
+  mark = i128(level) * @slope.run
+  (at_first, at_last) = (@height(first) - mark, @height(last) - mark)
+  (low, high) = (min(at_first, at_last), max(at_first, at_last))
+  (step, count) = (@slope.rise.abs(), u64(i128(last) - first + 1))
+  Sides { above: count_positive(high, step, count), below: count_positive(-low, step, count) }
+}
+
+// How many of `count` numbers are above 0, if they begin at `top` and go down by `step`.
+fn count_positive(top: i128, step: Int, count: u64) -> u64 {
+  if top <= 0 { return 0 }
+  if top > i128(step) * (i128(count) - 1) { return count }
+  u64((top - 1) / step + 1)
+}

@@ -1,12 +1,14 @@
 // What a report on a period says, and how it's added up a line at a time.
 
-import ./line { Line }
+import ./line { Line, Sides }
 import ./reading { pump_count, runs }
 
 // What to report on. The period is every whole time from `start` up to, but without, `end`.
 pub data Query {
   start: Int,
   end: Int,
+  // Levels to count the times above and below, in whole units, as a warning's level is.
+  watched: List<i32> = [],
   // A time is flagged if its level has any of these quality flags.
   bad_flags: u32 = 0,
 }
@@ -27,6 +29,8 @@ pub data Report {
   no_level: u64,
   // The levels at the good times, or none if there are no such times.
   levels: Summary?,
+  // The good times on each side of each watched level, in the query's order.
+  watched: List<Sides>,
   // For each pump, at how many good or flagged times it ran. Pump 0 is the lowest bit.
   pump_times: [u64; pump_count],
   // For each pump, the points in the period where it runs, and didn't at the point before.
@@ -41,7 +45,12 @@ pub data Tally {
   highest: Int = Int.min_value(),
   // The sum of the good times' levels, in half thousandths. Each counts less than a half too low.
   total_halves: i128 = 0,
+  watched: List<Sides>,
   pump_times: [u64; pump_count] = [0; pump_count],
+}
+
+pub fn Tally.new(query: Query) -> Tally {
+  Tally { watched: List.filled(query.watched.size, Sides {}) }
 }
 
 // Adds the times on a line from `first` to `last`, inclusive.
@@ -60,6 +69,11 @@ pub fn Tally.add(edit self, query: Query, line: Line, first: Int, last: Int) {
   @lowest = min(@lowest, min(at_first, at_last))
   @highest = max(@highest, max(at_first, at_last))
   @total_halves += i128(line.mean_halves(first, last)) * count
+  for i, level in query.watched {
+    sides = line.sides(level, first, last)
+    @watched[i].above += sides.above
+    @watched[i].below += sides.below
+  }
 }
 
 // Adds `count` to the total of each pump that has its bit in `pumps`.
@@ -77,6 +91,7 @@ pub fn Tally.finish(self, query: Query, pump_starts: [u64; pump_count]) -> Repor
     flagged: @flagged,
     no_level: u64(i128(query.end) - query.start - @good - @flagged),
     levels: @summary(),
+    watched: @watched,
     pump_times: @pump_times,
     pump_starts,
   }
