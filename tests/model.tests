@@ -92,7 +92,7 @@ test "agrees with the model on every short series of a few levels" {
 }
 
 // Noisy water that drifts, with uneven polling and now and then an event.
-fn canal_readings(edit rng: random.Rng, count: Size) -> List<Reading> {
+pub fn canal_readings(edit rng: random.Rng, count: Size) -> List<Reading> {
   noise = rng.below(6)
   var readings = List<Reading>(), reading = Reading { time: -100, level: 0 }, tenths = 0, drift = 0
   for _ in 0..count {
@@ -109,7 +109,7 @@ fn canal_readings(edit rng: random.Rng, count: Size) -> List<Reading> {
   readings
 }
 
-fn canal_settings(edit rng: random.Rng) -> Settings {
+pub fn canal_settings(edit rng: random.Rng) -> Settings {
   warnings = List.filled_by(rng.below(4), _ => {
     Warning {
       level: i32(rng.below(81) - 40),
