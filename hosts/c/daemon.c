@@ -5,6 +5,7 @@
 // with "-" for a missing level, and it stores the kept points on standard output. SIGTERM and
 // SIGINT end its input.
 
+#include "lines.h"
 #include "thinner.h"
 
 #include <errno.h>
@@ -89,31 +90,12 @@ static bool read_line(char **line, size_t *capacity) {
   return has_line;
 }
 
-static const char blanks[] = " \t\r\n";
-
-static bool parse_number(const char *word, int64_t low, int64_t high, int64_t *number) {
-  if (!word) return false;
-  char *end;
-  errno = 0;
-  *number = strtoll(word, &end, 10);
-  return errno == 0 && *end == '\0' && low <= *number && *number <= high;
-}
-
 // Returns the line's station, or NULL if the line is malformed or names none.
 static Station *parse_line(char *line, thinner_Reading *reading) {
   const char *words[6];
-  for (int i = 0; i < 6; i++) words[i] = strtok(i == 0 ? line : NULL, blanks);
+  split_words(line, words, 6);
+  if (!parse_reading(words, reading) || words[5]) return NULL;
 
-  int64_t time, level = 0, quality, pumps;
-  bool is_missing = words[2] && strcmp(words[2], "-") == 0;
-  bool is_valid = parse_number(words[1], INT64_MIN, INT64_MAX, &time) &&
-                  (is_missing || parse_number(words[2], INT32_MIN, INT32_MAX, &level)) &&
-                  parse_number(words[3], 0, UINT32_MAX, &quality) &&
-                  parse_number(words[4], 0, UINT32_MAX, &pumps) && !words[5];
-  if (!is_valid) return NULL;
-
-  *reading = (thinner_Reading){
-    .time = time, .level = level, .quality = quality, .pumps = pumps, .is_missing = is_missing};
   for (int i = 0; i < station_count; i++) {
     if (strcmp(words[0], stations[i].name) == 0) return &stations[i];
   }
