@@ -29,11 +29,11 @@ pub fn Line.thousandths_at(self, time: Int) -> Int {
   Int((2000 * @height(time) + @slope.run).floor_div(2 * i128(@slope.run)))
 }
 
-// The mean of the exact levels from `first` to `last`, in half thousandths, rounded down.
-pub fn Line.mean_halves(self, first: Int, last: Int) -> Int {
+// The mean of the exact levels from `first` to `last`, in millionths, rounded down.
+pub fn Line.mean_millionths(self, first: Int, last: Int) -> Int {
   proved require @covers(first) and @covers(last)
 
-  Int((1000 * (@height(first) + @height(last))).floor_div(@slope.run))
+  Int((500_000 * (@height(first) + @height(last))).floor_div(@slope.run))
 }
 
 // How many times are above a level, and how many below. A time that's on it is neither.

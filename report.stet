@@ -43,8 +43,8 @@ pub data Tally {
   flagged: u64 = 0,
   lowest: Int = Int.max_value(),
   highest: Int = Int.min_value(),
-  // The sum of the good times' levels, in half thousandths. Each counts less than a half too low.
-  total_halves: i128 = 0,
+  // The sum of the good times' levels, in millionths. Each counts less than one too low.
+  total_millionths: i128 = 0,
   watched: List<Sides>,
   pump_times: [u64; pump_count] = [0; pump_count],
 }
@@ -68,7 +68,7 @@ pub fn Tally.add(edit self, query: Query, line: Line, first: Int, last: Int) {
   (at_first, at_last) = (line.thousandths_at(first), line.thousandths_at(last))
   @lowest = min(@lowest, min(at_first, at_last))
   @highest = max(@highest, max(at_first, at_last))
-  @total_halves += i128(line.mean_halves(first, last)) * count
+  @total_millionths += i128(line.mean_millionths(first, last)) * count
   for i, level in query.watched {
     sides = line.sides(level, first, last)
     @watched[i].above += sides.above
@@ -100,8 +100,8 @@ pub fn Tally.finish(self, query: Query, pump_starts: [u64; pump_count]) -> Repor
 fn Tally.summary(self) -> Summary? {
   if @good == 0 { return none }
 
-  // The exact sum can need more than 128 bits. This one's mean is less than half a thousandth too
-  // low, so rounding it to the nearest gives the exact mean, rounded either up or down.
-  mean = Int((@total_halves + @good).floor_div(2 * i128(@good)))
+  // The exact sum can need more than 128 bits. This one's mean is less than a millionth too low,
+  // so rounding it to the nearest gives the exact mean, rounded either up or down.
+  mean = Int((@total_millionths + 500 * i128(@good)).floor_div(1000 * i128(@good)))
   Summary { lowest: @lowest, highest: @highest, mean }
 }
