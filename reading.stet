@@ -16,7 +16,7 @@ pub data Reading {
 
 pub fn Reading.has_level(self) -> Bool { not @is_missing }
 
-pub const pump_count = 32
+export const pump_count = 32
 
 pub type Pump = Int where 0 <= it < pump_count
 

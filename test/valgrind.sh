@@ -11,9 +11,11 @@ fi
 out=dist/valgrind
 stet build --lib c thinner.stet -o $out
 check() {
-  cc -O1 -g -iquote $out "hosts/c/$1.c" $out/libthinner.a -o "$out/$1"
+  name=$1
+  shift
+  cc -O1 -g -iquote $out "hosts/c/$name.c" $out/libthinner.a -o "$out/$name"
   valgrind -q --error-exitcode=99 --leak-check=full --show-leak-kinds=all \
-    --errors-for-leak-kinds=all "$out/$1" > /dev/null
+    --errors-for-leak-kinds=all "$out/$name" "$@" > /dev/null
 }
 
 check memory_test
@@ -23,3 +25,12 @@ check daemon < hosts/c/sample.txt
 status=0
 printf 'schie 5 1 0 0\nschie 5 2 0 0\nnonsense\nschie 6 1 0 0\n' | check daemon || status=$?
 test "$status" = 1
+
+$out/daemon < hosts/c/sample.txt | check reporter schie 0 30 7 1 -300 -550
+
+# So does the reporter, after a refused point or a malformed line.
+for wrong in 'schie 5 2 0 0 line' nonsense; do
+  status=0
+  printf 'schie 5 1 0 0 move\n%s\n' "$wrong" | check reporter schie 0 30 7 1 -300 || status=$?
+  test "$status" = 1
+done
