@@ -79,9 +79,9 @@ pub fn Tally.add(edit self, query: Query, line: Line, first: Int, last: Int) {
 // Adds `count` to the total of each pump that has its bit in `pumps`.
 pub fn add_to_pumps(edit totals: [u64; pump_count], pumps: u32, count: u64) {
   if pumps == 0 { return }
-  for pump in 0..pump_count {
-    if runs(pumps, pump) { totals[pump] += count }
-  }
+
+  // A branch on each bit is several times slower.
+  for pump in 0..pump_count { totals[pump] += count * u64(runs(pumps, pump)) }
 }
 
 // The report, once all of the period's lines have been added.

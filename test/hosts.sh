@@ -106,5 +106,8 @@ dist/stop_test
 compile year_test
 dist/year_test
 
+compile history_test
+dist/history_test
+
 compile memory_test
 dist/memory_test

@@ -147,3 +147,8 @@ for end in 1 9223372036854775807; do
   test "$status" = 1
   grep -q 'print all the reports' $out/errors.txt
 done
+
+# A million points, and a report for each hour of their year.
+awk 'BEGIN { for (i = 0; i < 1e6; i++) print "schie", 32 * i, i % 50 - 325, 0, i % 2, "line" }' \
+  | timeout 20 $out/reporter schie 0 31536000 3600 0 -300 > $out/printed.txt
+test "$(grep -c '^  seconds: 3600 good' $out/printed.txt)" = 8760
