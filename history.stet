@@ -5,6 +5,7 @@ must not panic
 
 import ./line { Line }
 import ./reading { Point, pump_count }
+import ./redrawn { drawn_at, is_sound, is_wrong, last_at, sound_points_are_in_order }
 import ./report { Query, Report, Tally, add_to_pumps }
 import ./slopes { Slope }
 
@@ -25,6 +26,7 @@ pub data Level {
 
 // One gauge's stored points.
 pub type History { points: List<Point> }
+  claim is_sound(@points)
 
 fn can_follow(before: Point, point: Point) -> Bool {
   (from, to) = (before.reading, point.reading)
@@ -35,6 +37,14 @@ fn can_follow(before: Point, point: Point) -> Bool {
 // Makes a history, with its own copy of one gauge's points, oldest first. The first point's join is
 // ignored, since an extract may begin anywhere.
 export fn History.open(points: [Point]) -> History fails WrongPoint {
+  claim fails == not is_sound(points)
+  claim if succeeds { result.points == points }
+  claim every i in 1..points.size {
+    if is_sound(points[..i]) and is_wrong(points[i - 1], points[i]) {
+      fails WrongPoint { position: i }
+    }
+  }
+
   for position in 1..points.size {
     if not can_follow(points[position - 1], points[position]) { fail WrongPoint { position } }
   }
@@ -44,6 +54,14 @@ export fn History.open(points: [Point]) -> History fails WrongPoint {
 
 // The level at a time, or none if there's neither a line nor a point that has a level.
 export fn History.level_at(self, time: Int) -> Level? {
+  claim (result is none) == (drawn_at(@points, time) is none)
+  claim if result is some(level) and drawn_at(@points, time) is some(drawn) {
+    drawn.rounds_to(level.thousandths)
+      and level.quality == drawn.quality
+      and level.pumps == drawn.pumps
+  }
+
+  proof sound_points_are_in_order(@points)
   later = @points.partition_point(point => point.reading.time <= time)
   if later == 0 { return none }
 
@@ -92,6 +110,17 @@ fn History.pump_starts(self, low: Size, high: Size) -> [u64; pump_count] {
 // What's drawn from one point up to, but without, the next.
 fn History.line_from(self, position: Size) -> Line? {
   proved require position < @points.size
+  claim if result is some(line) { line.from == @points[position].reading }
+  claim if result is some(line) and position + 1 < @points.size {
+    line.end() <= @points[position + 1].reading.time
+  }
+
+  claim every time: Int {
+    if last_at(@points, time) == position {
+      drawn_at(@points, time)
+        == if result is some(line) and line.covers(time) { line.drawn_at(time) } else { none }
+    }
+  }
 
   from = @points[position].reading
   if from.is_missing { return none }

@@ -1,6 +1,7 @@
 // One straight piece of a redrawn trend, in exact arithmetic.
 
 import ./reading { Reading }
+import ./redrawn { Drawn }
 import ./slopes { Slope }
 
 // It covers `slope.run` whole times, the first of which is that of `from`.
@@ -15,9 +16,16 @@ pub fn Line.end(self) -> i128 { i128(@from.time) + @slope.run }
 
 pub fn Line.covers(self, time: Int) -> Bool { @from.time <= time < @end() }
 
+pub spec fn Line.drawn_at(self, time: Int) -> Drawn {
+  top = @from.level * @slope.run + @slope.rise * (time - @from.time)
+  Drawn { top, bottom: @slope.run, quality: @from.quality, pumps: @from.pumps }
+}
+
 // The level at a time, multiplied by the slope's run, which keeps it whole.
 fn Line.height(self, time: Int) -> i128 {
   proved require @covers(time)
+  claim result == @drawn_at(time).top
+  claim -(1 << 34) * @slope.run <= result <= (1 << 34) * @slope.run
 
   i128(@from.level) * @slope.run + i128(@slope.rise) * (i128(time) - @from.time)
 }
@@ -25,6 +33,7 @@ fn Line.height(self, time: Int) -> i128 {
 // The level at a time, rounded to the nearest thousandth, with halves upward.
 pub fn Line.thousandths_at(self, time: Int) -> Int {
   proved require @covers(time)
+  claim @drawn_at(time).rounds_to(result)
 
   Int((2000 * @height(time) + @slope.run).floor_div(2 * i128(@slope.run)))
 }
