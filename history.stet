@@ -3,10 +3,11 @@
 // A panic would abort the caller.
 must not panic
 
+import ./counts { each_time_counts_once, is_start, starts, starts_between, starts_by_bits }
 import ./line { Line }
-import ./reading { Point, pump_count }
+import ./reading { Point, pump_count, runs }
 import ./redrawn { drawn_at, is_sound, is_wrong, last_at, sound_points_are_in_order }
-import ./report { Query, Report, Tally, add_to_pumps }
+import ./report { Query, Report, Tally, add_to_pumps, has_sides }
 import ./slopes { Slope }
 
 // A list of points was refused. The first wrong one is at `position`, counted from 0.
@@ -66,7 +67,7 @@ export fn History.level_at(self, time: Int) -> Level? {
   if later == 0 { return none }
 
   line = try @line_from(later - 1)
-  if not line.covers(time) { return none }
+  if time >= line.end() { return none }
   Level {
     thousandths: line.thousandths_at(time),
     quality: line.from.quality,
@@ -76,35 +77,107 @@ export fn History.level_at(self, time: Int) -> Level? {
 
 // Reports on a period. That takes a binary search, and then one step for each point in the period.
 export fn History.report(self, query: Query) -> Report fails EndBeforeStart {
-  if query.end < query.start { fail EndBeforeStart {} }
-
-  // The line from the last point before the period may reach into it.
-  (low, high) = (@count_before(query.start), @count_before(query.end))
-  var tally = Tally.new(query)
-  for position in max(low - 1, 0)..high {
-    line = @line_from(position) else continue
-    (start, end) = (max(line.from.time, query.start), Int(min(line.end(), query.end)))
-    if start < end { tally.add(query, line, start, end - 1) }
+  claim fails == (query.end < query.start)
+  claim if succeeds {
+    result.good == query.times(@points, :good, query.end)
+      and result.flagged == query.times(@points, :flagged, query.end)
+      and result.no_level == query.times(@points, :no_level, query.end)
+      and has_sides(result.watched, @points, query, query.end)
   }
 
-  tally.finish(query, @pump_starts(low, high))
+  claim if succeeds {
+    every pump in 0..pump_count {
+      result.pump_times[pump] == query.times(@points, :running(pump), query.end)
+        and result.pump_starts[pump] == starts(@points, pump, query.start, query.end)
+    }
+  }
+
+  if query.end < query.start { fail EndBeforeStart {} }
+
+  proof each_time_counts_once(@points, query.bad_flags, query.start, query.end)
+  @tally(query).finish(query, @pump_starts(query.start, query.end))
+}
+
+// The time of the point at a position, or the nearer end of the period if it's outside it.
+spec fn History.reached(self, query: Query, position: Int) -> Int {
+  if 0 <= position < @points.size {
+    min(max(@points[position].reading.time, query.start), query.end)
+  } else {
+    query.end
+  }
+}
+
+fn History.tally(self, query: Query) -> Tally {
+  proved require query.start <= query.end
+  claim result.has_counts(@points, query, query.end)
+
+  // The line from the last point before the period may reach into it.
+  (low, high) = (max(@count_before(query.start) - 1, 0), @count_before(query.end))
+  var tally = Tally.new(query)
+  proof tally.skip(@points, query, query.start, @reached(query, low))
+  for position in low..high {
+    invariant tally.has_counts(@points, query, @reached(query, position))
+
+    @add_line(edit tally, query, position)
+  }
+
+  tally
+}
+
+// Adds the period's times from one point up to, but without, the next.
+fn History.add_line(self, edit tally: Tally, query: Query, position: Size) {
+  proved require position < @points.size
+    and tally.has_counts(@points, query, @reached(query, position))
+  claim tally.has_counts(@points, query, @reached(query, position + 1))
+
+  spec var done = @reached(query, position)
+  proof sound_points_are_in_order(@points)
+  prove every time in done..@reached(query, position + 1) { last_at(@points, time) == position }
+  if @line_from(position) is some(line) {
+    (start, end) = (max(line.from.time, query.start), Int(min(line.end(), query.end)))
+    if start < end {
+      tally.add(query, line, start, end - 1, proof_only(@points))
+      spec done = end
+    }
+  }
+
+  proof tally.skip(@points, query, done, @reached(query, position + 1))
 }
 
 fn History.count_before(self, time: Int) -> Size {
+  claim result <= @points.size
+  claim every i in 0..@points.size { (i < result) == (@points[i].reading.time < time) }
+
+  proof sound_points_are_in_order(@points)
   @points.partition_point(point => point.reading.time < time)
 }
 
-// How often each pump starts at the points from position `low` up to, but without, `high`.
-fn History.pump_starts(self, low: Size, high: Size) -> [u64; pump_count] {
-  proved require high <= @points.size
+// How often each pump starts at the points in a period.
+fn History.pump_starts(self, start: Int, end: Int) -> [u64; pump_count] {
+  claim every pump in 0..pump_count { result[pump] == starts(@points, pump, start, end) }
 
-  var starts: [u64; pump_count] = [0; pump_count]
-  for position in max(low, 1)..high {
+  var totals: [u64; pump_count] = [0; pump_count]
+  (low, high) = (max(@count_before(start), 1), @count_before(end))
+  for position in low..high {
+    invariant every pump in 0..pump_count {
+      totals[pump] == range_list(low, position).count(i => is_start(@points, pump, i))
+    }
+
     started = @points[position].reading.pumps & ~@points[position - 1].reading.pumps
-    add_to_pumps(edit starts, started, 1)
+    prove every pump in 0..pump_count {
+      runs(started, pump) == is_start(@points, pump, position)
+    } by {
+      starts_by_bits(@points[position - 1].reading.pumps, @points[position].reading.pumps, pump)
+    }
+
+    add_to_pumps(edit totals, started, 1)
   }
 
-  starts
+  prove every pump in 0..pump_count { totals[pump] == starts(@points, pump, start, end) } by {
+    starts_between(@points, pump, start, end, low, high)
+  }
+
+  totals
 }
 
 // What's drawn from one point up to, but without, the next.
@@ -112,7 +185,7 @@ fn History.line_from(self, position: Size) -> Line? {
   proved require position < @points.size
   claim if result is some(line) { line.from == @points[position].reading }
   claim if result is some(line) and position + 1 < @points.size {
-    line.end() <= @points[position + 1].reading.time
+    line.from.time + line.slope.run <= @points[position + 1].reading.time
   }
 
   claim every time: Int {

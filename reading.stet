@@ -18,10 +18,10 @@ pub fn Reading.has_level(self) -> Bool { not @is_missing }
 
 export const pump_count = 32
 
-pub type Pump = Int where 0 <= it < pump_count
-
 // Whether a reading's `pumps` say that this one runs.
-pub fn runs(pumps: u32, pump: Pump) -> Bool { ((pumps >> pump) & 1) == 1 }
+pub spec fn runs(pumps: u32, pump: Int) -> Bool {
+  0 <= pump < pump_count and ((pumps >> pump) & 1) == 1
+}
 
 // A reading that was kept.
 pub data Point {

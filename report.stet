@@ -1,7 +1,11 @@
 // What a report on a period says, and how it's added up a line at a time.
 
-import ./line { Line, Sides }
-import ./reading { pump_count, runs }
+part proofs/report
+
+import ./counts { Kind, times, times_grow }
+import ./line { Line, Sides, max_millionths }
+import ./reading { Point, pump_count, runs }
+import ./redrawn { drawn_at }
 
 // What to report on. The period is every whole time from `start` up to, but without, `end`.
 pub data Query {
@@ -49,17 +53,54 @@ pub data Tally {
   pump_times: [u64; pump_count] = [0; pump_count],
 }
 
+// How many times of a kind the period has before `until`.
+pub spec fn Query.times(self, points: [Point], kind: Kind, until: Int) -> Int {
+  times(points, @bad_flags, kind, @start, until)
+}
+
+// Whether it has the counts of the period's times before `until`.
+pub spec fn Tally.has_counts(self, points: [Point], query: Query, until: Int) -> Bool {
+  query.start <= until <= query.end
+    and @good == query.times(points, :good, until)
+    and @flagged == query.times(points, :flagged, until)
+    and has_sides(@watched, points, query, until)
+    and every pump in 0..pump_count {
+      @pump_times[pump] == query.times(points, :running(pump), until)
+    }
+    and -max_millionths * @good <= @total_millionths <= max_millionths * @good
+}
+
+pub spec fn has_sides(watched: [Sides], points: [Point], query: Query, until: Int) -> Bool {
+  watched.size == query.watched.size and every i in 0..watched.size {
+    watched[i].above == query.times(points, :above(query.watched[i]), until)
+      and watched[i].below == query.times(points, :below(query.watched[i]), until)
+  }
+}
+
 pub fn Tally.new(query: Query) -> Tally {
+  claim result.good == 0 and result.flagged == 0 and result.total_millionths == 0
+
   Tally { watched: List.filled(query.watched.size, Sides {}) }
 }
 
 // Adds the times on a line from `first` to `last`, inclusive.
-pub fn Tally.add(edit self, query: Query, line: Line, first: Int, last: Int) {
-  proved require first <= last and line.covers(first) and line.covers(last)
+pub fn Tally.add(
+  edit self,
+  query: Query,
+  line: Line,
+  first: Int,
+  last: Int,
+  points: ProofOnly<[Point]>,
+) {
+  proved require line.is_drawn(points, first, last) and last < query.end
+  proved require @has_counts(points, query, first)
+  claim @has_counts(points, query, last + 1)
 
+  proof line_adds(points, query, line, first, last)
   count = u64(i128(last) - first + 1)
   add_to_pumps(edit @pump_times, line.from.pumps, count)
   if (line.from.quality & query.bad_flags) != 0 {
+    proof flagged_line_adds_no_sides(points, query, line, first, last, @watched)
     @flagged += count
     return
   }
@@ -69,23 +110,55 @@ pub fn Tally.add(edit self, query: Query, line: Line, first: Int, last: Int) {
   @lowest = min(@lowest, min(at_first, at_last))
   @highest = max(@highest, max(at_first, at_last))
   @total_millionths += i128(line.mean_millionths(first, last)) * count
+  add_sides(edit @watched, query, line, first, last, points)
+}
+
+fn add_sides(
+  edit watched: [Sides],
+  query: Query,
+  line: Line,
+  first: Int,
+  last: Int,
+  points: ProofOnly<[Point]>,
+) {
+  proved require query.start <= first and last < query.end and line.is_drawn(points, first, last)
+  proved require (line.from.quality & query.bad_flags) == 0
+  proved require has_sides(watched, points, query, first)
+  claim has_sides(watched, points, query, last + 1)
+
   for i, level in query.watched {
+    invariant watched.size == query.watched.size
+    invariant every j in 0..watched.size {
+      until = if j < i { last + 1 } else { first }
+      watched[j].above == query.times(points, :above(query.watched[j]), until)
+        and watched[j].below == query.times(points, :below(query.watched[j]), until)
+    }
+
     sides = line.sides(level, first, last)
-    @watched[i].above += sides.above
-    @watched[i].below += sides.below
+    proof line_adds_sides(points, query, line, first, last, level, sides)
+    watched[i].above += sides.above
+    watched[i].below += sides.below
   }
 }
 
 // Adds `count` to the total of each pump that has its bit in `pumps`.
 pub fn add_to_pumps(edit totals: [u64; pump_count], pumps: u32, count: u64) {
+  proved require every pump in 0..pump_count { totals[pump] + count <= u64.max_value() }
+  claim every pump in 0..pump_count {
+    totals[pump] == (old totals)[pump] + if runs(pumps, pump) { count } else { 0 }
+  }
+
   if pumps == 0 { return }
 
   // A branch on each bit is several times slower.
-  for pump in 0..pump_count { totals[pump] += count * u64(runs(pumps, pump)) }
+  for pump in 0..pump_count { totals[pump] += count * ((pumps >> pump) & 1) }
 }
 
 // The report, once all of the period's lines have been added.
 pub fn Tally.finish(self, query: Query, pump_starts: [u64; pump_count]) -> Report {
+  proved require @good + @flagged <= query.end - query.start
+  proved require -max_millionths * @good <= @total_millionths <= max_millionths * @good
+
   Report {
     good: @good,
     flagged: @flagged,
@@ -98,6 +171,8 @@ pub fn Tally.finish(self, query: Query, pump_starts: [u64; pump_count]) -> Repor
 }
 
 fn Tally.summary(self) -> Summary? {
+  proved require -max_millionths * @good <= @total_millionths <= max_millionths * @good
+
   if @good == 0 { return none }
 
   // The exact sum can need more than 128 bits. This one's mean is less than a millionth too low,
