@@ -92,6 +92,11 @@ export fn History.report(self, query: Query) -> Report fails EndBeforeStart {
     }
   }
 
+  claim if succeeds { (result.levels is none) == (result.good == 0) }
+  claim if succeeds and result.levels is some(levels) {
+    levels.is_right(@points, query.bad_flags, query.start, query.end, result.good)
+  }
+
   if query.end < query.start { fail EndBeforeStart {} }
 
   proof each_time_counts_once(@points, query.bad_flags, query.start, query.end)
@@ -109,14 +114,14 @@ spec fn History.reached(self, query: Query, position: Int) -> Int {
 
 fn History.tally(self, query: Query) -> Tally {
   proved require query.start <= query.end
-  claim result.has_counts(@points, query, query.end)
+  claim result.describes(@points, query, query.end)
 
   // The line from the last point before the period may reach into it.
   (low, high) = (max(@count_before(query.start) - 1, 0), @count_before(query.end))
   var tally = Tally.new(query)
   proof tally.skip(@points, query, query.start, @reached(query, low))
   for position in low..high {
-    invariant tally.has_counts(@points, query, @reached(query, position))
+    invariant tally.describes(@points, query, @reached(query, position))
 
     @add_line(edit tally, query, position)
   }
@@ -127,8 +132,8 @@ fn History.tally(self, query: Query) -> Tally {
 // Adds the period's times from one point up to, but without, the next.
 fn History.add_line(self, edit tally: Tally, query: Query, position: Size) {
   proved require position < @points.size
-    and tally.has_counts(@points, query, @reached(query, position))
-  claim tally.has_counts(@points, query, @reached(query, position + 1))
+    and tally.describes(@points, query, @reached(query, position))
+  claim tally.describes(@points, query, @reached(query, position + 1))
 
   spec var done = @reached(query, position)
   proof sound_points_are_in_order(@points)

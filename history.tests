@@ -1,5 +1,5 @@
 import ./reading { Reading }
-import ./report { Summary }
+import ./summary { Summary }
 
 // Reads points that are written `TIME LEVEL QUALITY PUMPS`, and then `line` or `move`.
 fn points_of(lines: [Str]) -> List<Point> {

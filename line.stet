@@ -1,7 +1,7 @@
 // One straight piece of a redrawn trend, in exact arithmetic.
 
 import ./reading { Point, Reading }
-import ./redrawn { Drawn, drawn_at }
+import ./redrawn { Drawn, drawn_at, nearest_thousandths }
 import ./slopes { Slope }
 
 // It covers `slope.run` whole times, the first of which is that of `from`.
@@ -42,6 +42,8 @@ fn Line.height(self, time: Int) -> i128 {
 pub fn Line.thousandths_at(self, time: Int) -> Int {
   proved require @covers(time)
   claim @drawn_at(time).rounds_to(result)
+  claim result == nearest_thousandths(@drawn_at(time).millionths())
+  claim -max_millionths <= result <= max_millionths
 
   (@mean_millionths(time, time) + 500).floor_div(1000)
 }
@@ -49,13 +51,15 @@ pub fn Line.thousandths_at(self, time: Int) -> Int {
 // No level on a line is this far from 0.
 pub const max_millionths = 1 << 54
 
+pub spec fn Line.exact_mean(self, first: Int, last: Int) -> Int {
+  (500_000 * (@drawn_at(first).top + @drawn_at(last).top)).floor_div(@slope.run)
+}
+
 // The mean of the exact levels from `first` to `last`, in millionths, rounded down.
 pub fn Line.mean_millionths(self, first: Int, last: Int) -> Int {
   proved require @covers(first) and @covers(last)
   claim -max_millionths <= result <= max_millionths
-  claim result * @slope.run
-    <= 500_000 * (@drawn_at(first).top + @drawn_at(last).top)
-    < (result + 1) * @slope.run
+  claim result == @exact_mean(first, last)
 
   Int((500_000 * (@height(first) + @height(last))).floor_div(@slope.run))
 }

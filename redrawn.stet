@@ -55,3 +55,16 @@ pub spec fn drawn_at(points: [Point], time: Int) -> Drawn? {
 pub spec fn Drawn.rounds_to(self, thousandths: Int) -> Bool {
   (2 * thousandths - 1) * @bottom <= 2000 * @top < (2 * thousandths + 1) * @bottom
 }
+
+// The level, rounded down to a millionth.
+pub spec fn Drawn.millionths(self) -> Int {
+  claim if @bottom > 0 {
+    result * @bottom <= 1_000_000 * @top < (result + 1) * @bottom
+  }
+
+  claim if @bottom > 0 { @rounds_to(nearest_thousandths(result)) }
+
+  if @bottom > 0 { (1_000_000 * @top).floor_div(@bottom) } else { 0 }
+}
+
+pub spec fn nearest_thousandths(millionths: Int) -> Int { (millionths + 500).floor_div(1000) }

@@ -6,6 +6,7 @@ import ./counts { Kind, times, times_grow }
 import ./line { Line, Sides, max_millionths }
 import ./reading { Point, pump_count, runs }
 import ./redrawn { drawn_at }
+import ./summary { Spread, Summary }
 
 // What to report on. The period is every whole time from `start` up to, but without, `end`.
 pub data Query {
@@ -15,15 +16,6 @@ pub data Query {
   watched: List<i32> = [],
   // A time is flagged if its level has any of these quality flags.
   bad_flags: u32 = 0,
-}
-
-// Levels in thousandths of a unit.
-pub data Summary {
-  // These two are rounded to the nearest, with halves upward.
-  lowest: Int,
-  highest: Int,
-  // Each time weighs the same. It may be rounded up or down.
-  mean: Int,
 }
 
 pub data Report {
@@ -45,10 +37,7 @@ pub data Report {
 pub data Tally {
   good: u64 = 0,
   flagged: u64 = 0,
-  lowest: Int = Int.max_value(),
-  highest: Int = Int.min_value(),
-  // The sum of the good times' levels, in millionths. Each counts less than one too low.
-  total_millionths: i128 = 0,
+  spread: Spread = Spread {},
   watched: List<Sides>,
   pump_times: [u64; pump_count] = [0; pump_count],
 }
@@ -58,8 +47,8 @@ pub spec fn Query.times(self, points: [Point], kind: Kind, until: Int) -> Int {
   times(points, @bad_flags, kind, @start, until)
 }
 
-// Whether it has the counts of the period's times before `until`.
-pub spec fn Tally.has_counts(self, points: [Point], query: Query, until: Int) -> Bool {
+// Whether it has the figures for the period's times before `until`.
+pub spec fn Tally.describes(self, points: [Point], query: Query, until: Int) -> Bool {
   query.start <= until <= query.end
     and @good == query.times(points, :good, until)
     and @flagged == query.times(points, :flagged, until)
@@ -67,7 +56,7 @@ pub spec fn Tally.has_counts(self, points: [Point], query: Query, until: Int) ->
     and every pump in 0..pump_count {
       @pump_times[pump] == query.times(points, :running(pump), until)
     }
-    and -max_millionths * @good <= @total_millionths <= max_millionths * @good
+    and @spread.describes(points, query.bad_flags, query.start, until, @good)
 }
 
 pub spec fn has_sides(watched: [Sides], points: [Point], query: Query, until: Int) -> Bool {
@@ -78,8 +67,6 @@ pub spec fn has_sides(watched: [Sides], points: [Point], query: Query, until: In
 }
 
 pub fn Tally.new(query: Query) -> Tally {
-  claim result.good == 0 and result.flagged == 0 and result.total_millionths == 0
-
   Tally { watched: List.filled(query.watched.size, Sides {}) }
 }
 
@@ -93,23 +80,23 @@ pub fn Tally.add(
   points: ProofOnly<[Point]>,
 ) {
   proved require line.is_drawn(points, first, last) and last < query.end
-  proved require @has_counts(points, query, first)
-  claim @has_counts(points, query, last + 1)
+  proved require @describes(points, query, first)
+  claim @describes(points, query, last + 1)
 
   proof line_adds(points, query, line, first, last)
   count = u64(i128(last) - first + 1)
   add_to_pumps(edit @pump_times, line.from.pumps, count)
   if (line.from.quality & query.bad_flags) != 0 {
     proof flagged_line_adds_no_sides(points, query, line, first, last, @watched)
+    proof @spread.skip(points, query.bad_flags, query.start, first, last + 1, @good)
     @flagged += count
     return
   }
 
+  spec before = @spread
+  @spread.add(line, first, last)
+  proof before.grows(@spread, points, query.bad_flags, query.start, line, first, last, @good)
   @good += count
-  (at_first, at_last) = (line.thousandths_at(first), line.thousandths_at(last))
-  @lowest = min(@lowest, min(at_first, at_last))
-  @highest = max(@highest, max(at_first, at_last))
-  @total_millionths += i128(line.mean_millionths(first, last)) * count
   add_sides(edit @watched, query, line, first, last, points)
 }
 
@@ -157,26 +144,15 @@ pub fn add_to_pumps(edit totals: [u64; pump_count], pumps: u32, count: u64) {
 // The report, once all of the period's lines have been added.
 pub fn Tally.finish(self, query: Query, pump_starts: [u64; pump_count]) -> Report {
   proved require @good + @flagged <= query.end - query.start
-  proved require -max_millionths * @good <= @total_millionths <= max_millionths * @good
+  proved require -max_millionths * @good <= @spread.total_millionths <= max_millionths * @good
 
   Report {
     good: @good,
     flagged: @flagged,
     no_level: u64(i128(query.end) - query.start - @good - @flagged),
-    levels: @summary(),
+    levels: @spread.summary(@good),
     watched: @watched,
     pump_times: @pump_times,
     pump_starts,
   }
-}
-
-fn Tally.summary(self) -> Summary? {
-  proved require -max_millionths * @good <= @total_millionths <= max_millionths * @good
-
-  if @good == 0 { return none }
-
-  // The exact sum can need more than 128 bits. This one's mean is less than a millionth too low,
-  // so rounding it to the nearest gives the exact mean, rounded either up or down.
-  mean = Int((@total_millionths + 500 * i128(@good)).floor_div(1000 * i128(@good)))
-  Summary { lowest: @lowest, highest: @highest, mean }
 }

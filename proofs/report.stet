@@ -4,10 +4,11 @@ part of report
 
 // Times that have no level add nothing.
 pub proof fn Tally.skip(self, points: [Point], query: Query, from: Int, until: Int) {
-  require @has_counts(points, query, from) and from <= until <= query.end
+  require @describes(points, query, from) and from <= until <= query.end
   require every time in from..until { drawn_at(points, time) is none }
-  claim @has_counts(points, query, until)
+  claim @describes(points, query, until)
 
+  @spread.skip(points, query.bad_flags, query.start, from, until, @good)
   prove every kind: Kind {
     if kind is not :no_level {
       query.times(points, kind, until) == query.times(points, kind, from)

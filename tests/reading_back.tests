@@ -5,7 +5,8 @@ import random
 import /history { History, Level, WrongPoint }
 import /line { Sides }
 import /reading { Point, Reading }
-import /report { Query, Report, Summary }
+import /report { Query, Report }
+import /summary { Summary }
 
 // A level in thousandths. Its `bottom` is positive.
 data Fraction { top: Integer, bottom: Integer }
