@@ -26,7 +26,7 @@ pub data Level {
 }
 
 // One gauge's stored points.
-pub type History { points: List<Point> }
+pub type History { pub readonly points: List<Point> }
   claim is_sound(@points)
 
 fn can_follow(before: Point, point: Point) -> Bool {

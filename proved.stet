@@ -1,0 +1,85 @@
+// The rules that tie several calls together. Nothing here runs.
+//
+// A gauge's trend has the points that it returned and, after a flush, all the readings that it
+// took.
+
+part proofs/round_trip
+
+import ./counts { Kind, starts, starts_add_up, times, times_add_up }
+import ./history { History }
+import ./reading { Point, Reading, passes_within, pump_count }
+import ./redrawn { drawn_at, is_sound, last_at, sound_points_are_in_order }
+import ./report { Query, Report }
+import ./trend { Trend }
+
+spec fn add_up_to(early: Report, late: Report, whole: Report) -> Bool {
+  early.good + late.good == whole.good
+    and early.flagged + late.flagged == whole.flagged
+    and early.no_level + late.no_level == whole.no_level
+    and early.watched.size == late.watched.size == whole.watched.size
+    and every i in 0..whole.watched.size {
+      early.watched[i].above + late.watched[i].above == whole.watched[i].above
+        and early.watched[i].below + late.watched[i].below == whole.watched[i].below
+    }
+    and every pump in 0..pump_count {
+      early.pump_times[pump] + late.pump_times[pump] == whole.pump_times[pump]
+        and early.pump_starts[pump] + late.pump_starts[pump] == whole.pump_starts[pump]
+    }
+}
+
+// Two adjoining periods' counts add up to those of the whole.
+pub proof fn counts_add_up(history: History, query: Query, middle: Int) {
+  require query.start <= middle <= query.end and Int.min_value() <= middle <= Int.max_value()
+  claim add_up_to(
+    history.report(Query { ..query, end: middle }),
+    history.report(Query { ..query, start: middle }),
+    history.report(query),
+  )
+
+  prove every kind: Kind {
+    times(history.points, query.bad_flags, kind, query.start, query.end)
+      == times(history.points, query.bad_flags, kind, query.start, middle)
+        + times(history.points, query.bad_flags, kind, middle, query.end)
+  } by {
+    times_add_up(history.points, query.bad_flags, kind, query.start, middle, query.end)
+  }
+
+  prove every pump in 0..pump_count {
+    starts(history.points, pump, query.start, query.end)
+      == starts(history.points, pump, query.start, middle)
+        + starts(history.points, pump, middle, query.end)
+  } by {
+    starts_add_up(history.points, pump, query.start, middle, query.end)
+  }
+}
+
+// A gauge's points are never refused.
+pub proof fn kept_points_are_sound(trend: Trend) { claim is_sound(trend.points) }
+
+// Each reading that has a level is read back within its tolerance.
+pub proof fn readings_come_back(trend: Trend, history: History, reading: Reading) {
+  require history.points == trend.points and trend.readings.has(reading) and not reading.is_missing
+  claim history.level_at(reading.time) is some(level)
+    and (level.thousandths - reading.level * 1000).abs()
+      <= trend.settings.tolerance_for(reading) * 1000
+
+  reading_is_drawn(trend, reading)
+}
+
+// There's no level at a missing reading, or between it and a neighbor, or in a long silence.
+pub proof fn outages_have_no_level(trend: Trend, history: History, j: Int, time: Int) {
+  require history.points == trend.points and 0 <= j < trend.readings.size
+  require Int.min_value() <= time <= Int.max_value() and is_outage(trend, j, time)
+  claim history.level_at(time) is none
+
+  outage_is_not_drawn(trend, j, time)
+}
+
+// Whether a time from reading `j` up to the next is in an outage.
+spec fn is_outage(trend: Trend, j: Int, time: Int) -> Bool {
+  before = trend.readings.get(j) else return false
+  if time == before.time { return before.is_missing }
+  after = trend.readings.get(j + 1) else return false
+  before.time < time < after.time
+    and (before.is_missing or after.is_missing or after.time - before.time > trend.settings.max_gap)
+}
