@@ -1,7 +1,7 @@
 # Notes
 
 ## Open questions
-None.
+- Should the sample reporter know the daemon's gauges and the form of its comments? If a restarted daemon appends to a line that was cut in a name or a comment, the result, such as `schschie 100 -400 0 0 move`, looks like another gauge's point or a `#` line. Those are passed over, as required, so a line may then be drawn across the outage. README.md warns of it.
 
 ## Rules that must always hold
 1. The redrawn trend is within tolerance of every good reading, and within the tighter one near a warning level.

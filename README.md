@@ -1,6 +1,6 @@
 # Water Level Trend Thinner
 
-A library for C that reduces a stream of water levels to the few readings that are needed to redraw it within a tolerance. The tolerance is tighter near warning levels. Crossings of those levels, pump switches, outages and changes of quality are always kept.
+A library for C that reduces a stream of water levels to the few readings that are needed to redraw it within a tolerance. The tolerance is tighter near warning levels. Crossings of those levels, pump switches, outages and changes of quality are always kept. It also reads levels and reports back from the kept points.
 
 For each gauge it narrows the range of slopes that could represent the pending readings. When none remains, it keeps the furthest reading that a line can reach within tolerance, and starts again from there.
 
@@ -78,6 +78,88 @@ Flush a gauge before you drop it, or its pending readings are lost. Drop each li
 
 On a year of readings, one each second, a push took 45 to 135 ns on average, depending on the noise. A push that keeps a point takes longer, since it goes over the pending readings again.
 
+## Read the points back
+
+```sh
+cc -O2 -iquote dist/c hosts/c/reporter.c dist/c/libthinner.a -o dist/reporter
+dist/daemon < hosts/c/sample.txt | dist/reporter schie 0 30 15 1 -300
+```
+```text
+schie from 0 to 15
+  seconds: 15 good, 0 flagged, 0 with no level
+  mm: lowest -340.000, highest -293.000, mean -312.800
+  level -300: 5 s above, 10 s below
+  pump 0: ran 1 s, starts 1
+schie from 15 to 30
+  seconds: 6 good, 3 flagged, 6 with no level
+  mm: lowest -317.000, highest -294.000, mean -305.250
+  level -300: 3 s above, 3 s below
+  pump 0: ran 9 s, starts 0
+```
+
+[hosts/c/reporter.c](hosts/c/reporter.c) is a second small caller, which reads the daemon's stored lines. Its arguments are `GAUGE START END LENGTH BAD_FLAGS`, and then any levels to watch. It reports on periods of `LENGTH` seconds (86400 for days) from `START`, and cuts the last one off at `END`. A pump with no time and no starts is left out. It passes over `#` lines and other gauges' points. Given a damaged or malformed line, or a refused point, it names the line, prints no report, and exits with 1. Wrong arguments make it exit with 2.
+
+After a failed write or a power cut, remove any unfinished last line before the daemon appends to the same file. If that line stops in a gauge's name or in a comment, the next point runs into it and is passed over, and the reporter may then draw a line across the outage.
+
+**Lowest, highest and mean describe the redrawn trend,** and not the readings, so a peak that was within tolerance may not show. **Pump time in an outage isn't counted,** even if the pump ran on both sides of it. The times above and below one of the gauge's own warning levels are just what keeping every reading would give. For another level, they too describe the redrawn trend.
+
+From C, open one gauge's points, oldest first, and then ask any number of questions:
+
+```c
+#include "thinner.h"
+#include <inttypes.h>
+#include <stdio.h>
+
+int main(void) {
+  thinner_Point points[] = {
+    {.reading = {.time = 0, .level = -340}},
+    {.reading = {.time = 9, .level = -303}, .is_joined = true},
+    {.reading = {.time = 10, .level = -299}, .is_joined = true},
+  };
+  thinner_HistoryOrWrongPoint opened = thinner_History_open((thinner_PointSlice){points, 3});
+  if (opened.kind != thinner_HistoryOrWrongPoint_ok) {
+    fprintf(stderr, "point %" PRId64 " is wrong\n", opened.failed.position);
+    return 1;
+  }
+
+  thinner_LevelOrNone level = thinner_History_level_at(&opened.ok, 5);
+  if (level.is_some) printf("level at 5: %" PRId64 "/1000\n", level.value.thousandths);
+
+  int32_t high = -300;
+  thinner_Query query = {.start = 0, .end = 60, .watched = {.data = &high, .size = 1}};
+  thinner_ReportOrEndBeforeStart result = thinner_History_report(&opened.ok, &query);
+  if (result.kind == thinner_ReportOrEndBeforeStart_ok) {
+    thinner_Report *report = &result.ok;
+    printf("above: %" PRIu64 " of %" PRIu64 "\n", report->watched.data[0].above, report->good);
+    if (report->levels.is_some) printf("mean: %" PRId64 "/1000\n", report->levels.value.mean);
+    thinner_drop_Report(report);
+  }
+
+  thinner_drop_History(&opened.ok);
+}
+```
+```text
+level at 5: -319444/1000
+above: 1 of 11
+mean: -319455/1000
+```
+
+A history has its own copy of the points, at 32 bytes each. They're refused if one isn't later than the one before, or is joined though either is missing or their qualities differ. The first point's join is ignored.
+
+There's a level at each point that isn't missing, and on each line. It has the quality and pumps of the last point at or before that time. Answers are in thousandths of a unit, rounded to the nearest, with halves upward. Only the mean may be rounded either way.
+
+A period is every whole time from `start` up to, but without, `end`. An end before the start is refused.
+
+| A report's field | Meaning |
+|-|-|
+| `good`, `flagged`, `no_level` | How many times have a level with none of the query's `bad_flags`, one with any of them, and no level |
+| `levels` | The `lowest`, `highest` and `mean` level over the good times, if there are any. Each time weighs the same |
+| `watched` | For each of the query's levels, which are in whole units, how many good times are `above` it and `below` it, before rounding. On it is neither |
+| `pump_times` | For each of the 32 pumps, at how many good or flagged times it ran |
+| `pump_starts` | For each pump, the points in the period where it runs and didn't at the point before, even if they're unjoined, flagged or missing |
+
+A question takes a binary search, and a report also takes a step for each point in its period and each watched level. From a million points, a report for each hour of a year took 0.35 s in all, with 8 watched levels and every pump busy.
+
 ## What's proved
 
 For any settings, and any sequence of pushes and flushes:
@@ -94,14 +176,29 @@ For any settings, and any sequence of pushes and flushes:
 
 The rules are the claims in [trend.stet](trend.stet), [settings.stet](settings.stet) and [thinner.stet](thinner.stet), which ties them to the calls. [longest.stet](longest.stet) defines how far a line may go.
 
+For any points that are read back, and any question:
+- A list is refused exactly when it has a wrong point, and with the position of the first. A period is refused exactly when it ends before it starts.
+- A level is given exactly where there's a line or a point that isn't missing. It's the exact level, rounded as above, with the right quality and pumps.
+- Each of a report's counts is what looking at every time in the period, or for starts every point, would give. So are the lowest and the highest level, and the mean is the exact one, rounded up or down.
+- Two adjoining periods' counts add up to those of the whole.
+- No call panics.
+
+For all the points of a flushed gauge:
+- They're never refused. Each reading that has a level is read back within its tolerance. No level is given at a missing reading, between it and its neighbors, or in a silence longer than `max_gap`.
+- Watching the gauge's own warning levels, a report has exactly the counts that keeping every reading would give.
+
+Those rules are the claims in [history.stet](history.stet) and [proved.stet](proved.stet). [redrawn.stet](redrawn.stet), [counts.stet](counts.stet) and [summary.stet](summary.stet) define their terms.
+
 The proofs stop at the library's Stet source. They assume that memory lasts, and that the daemon keeps the duties at the top of the header. A reading that still waits has no line yet, so the rules about lines and the reported error only cover it once a later point is returned. No rule rests on a check at run time.
 
 ## What's only tested
 
-- The C interface and the caller. test/hosts.sh runs the daemon, and checks a year of readings from C. It also cuts the daemon's input, damages it and fails its output, at each byte in turn.
+- The C interface and the callers. test/hosts.sh runs the daemon, and checks a year of readings from C. It also cuts the daemon's input, damages it and fails its output, at each byte in turn.
 - That a line from the future changes nothing that's stored. test/hosts.sh sets the daemon's clock, and puts such a line before each of the others.
 - That SIGTERM and SIGINT store just what ending the input would. test/hosts.sh signals the daemon at each byte of its input and of its output, and test/stop.sh stops the built program. Both need Linux.
 - That gauges and lists of points leak no memory, and that a gauge doesn't grow with age. test/hosts.sh counts the library's blocks from C, and test/valgrind.sh runs that test and the daemon under valgrind, if it's installed.
-- The commands and the C example above, which test/readme.sh runs as they're written.
+- The reporter, which test/reporter.sh runs on the daemon's output, on wrong lines and on a million points. test/valgrind.sh checks that it leaks nothing, and so that histories and reports don't.
+- What a question costs. test/hosts.sh requires a year's hourly reports from a million points within a second, and the tests report on the longest period that there is.
+- The commands and the C examples above, which test/readme.sh runs as they're written.
 
-As a check on the claims themselves, a slow model in tests/ is compared with every call's answer, among flushes and refused readings. The time that a push takes was measured by hand, and nothing checks it.
+As a check on the claims themselves, a slow model in tests/ is compared with every call's answer, among flushes and refused readings. Another, in exact fractions, is compared with levels and reports. The time that a push takes was measured by hand, and nothing checks it.

@@ -1,28 +1,45 @@
 #!/bin/sh
-# Runs README.md's commands and its C example, as they're written there.
+# Runs README.md's commands and its C examples, as they're written there.
 set -e
 
-# Prints README.md's block in the given language.
-block() { sed -n "/^\`\`\`$1\$/,/^\`\`\`\$/p" README.md | sed '1d;$d'; }
+# Prints README.md's first, second or later block in the given language.
+block() {
+  awk -v fence="\`\`\`$1" -v wanted="$2" '
+    $0 == "```" { inside = 0 }
+    inside
+    $0 == fence { inside = ++seen == wanted }' README.md
+}
 
 # Scripts run side by side, so this one has its own build.
 out=dist/readme
 rm -rf $out
 mkdir -p $out
-block sh | sed "s|dist/|$out/|g" > $out/commands.sh
-sh -e $out/commands.sh > $out/printed.txt
+run_commands() {
+  block sh "$1" | sed "s|dist/|$out/|g" > $out/commands.sh
+  sh -e $out/commands.sh > $out/printed.txt
+}
+
+run_commands 1
 grep -q '^# vliet: largest error' $out/printed.txt
+run_commands 2
+block text 2 | diff - $out/printed.txt
 
-block c > $out/example.c
-cc -O2 -Wall -Wextra -Werror -iquote $out/c $out/example.c $out/c/libthinner.a -o $out/example
-$out/example > $out/printed.txt 2>&1
-block text | diff - $out/printed.txt
+# Takes the number of a C block, and that of the text which it has to print.
+check_example() {
+  block c "$1" > $out/example.c
+  cc -O2 -Wall -Wextra -Werror -iquote $out/c $out/example.c $out/c/libthinner.a -o $out/example
+  $out/example > $out/printed.txt 2>&1
+  block text "$2" | diff - $out/printed.txt
 
-# Callers copy the example, so it mustn't leak.
-if command -v valgrind > /dev/null; then
-  valgrind -q --error-exitcode=99 --leak-check=full --errors-for-leak-kinds=all $out/example \
-    > /dev/null
-fi
+  # Callers copy the example, so it mustn't leak.
+  if command -v valgrind > /dev/null; then
+    valgrind -q --error-exitcode=99 --leak-check=full --errors-for-leak-kinds=all $out/example \
+      > /dev/null
+  fi
+}
+
+check_example 1 1
+check_example 2 3
 
 # The released header lists the settings as kept, among the proved claims of both calls that edit.
 for call in push flush; do
