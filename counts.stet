@@ -1,6 +1,6 @@
 // What a report's counts mean, one time at a time. Nothing here runs.
 
-import ./reading { Point, pump_count, runs }
+import ./reading { Point, runs }
 import ./redrawn { Drawn, drawn_at }
 
 // A kind of time that a report counts.
@@ -51,8 +51,6 @@ pub proof fn times_add_up(
   require start <= middle <= end
   claim times(points, bad_flags, kind, start, end)
     == times(points, bad_flags, kind, start, middle) + times(points, bad_flags, kind, middle, end)
-
-  range_list_join(start, middle, end)
 }
 
 pub proof fn starts_add_up(points: [Point], pump: Int, start: Int, middle: Int, end: Int) {
@@ -93,12 +91,6 @@ pub proof fn times_grow(
   times_add_up(points, bad_flags, kind, low, high, end)
   prove times(points, bad_flags, kind, middle, low) == 0
   prove times(points, bad_flags, kind, low, high) == high - low
-  prove times(points, bad_flags, kind, high, end) == 0
-}
-
-pub proof fn starts_by_bits(before: u32, after: u32, pump: Int) {
-  require 0 <= pump < pump_count
-  claim runs(after & ~before, pump) == (runs(after, pump) and not runs(before, pump)) by bits
 }
 
 // Only the points from position `low` up to `high` need a look, if they're those in the period.

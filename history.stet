@@ -3,9 +3,9 @@
 // A panic would abort the caller.
 must not panic
 
-import ./counts { each_time_counts_once, is_start, starts, starts_between, starts_by_bits }
+import ./counts { each_time_counts_once, is_start, starts, starts_between }
 import ./line { Line }
-import ./reading { Point, pump_count, runs }
+import ./reading { Point, pump_count }
 import ./redrawn { drawn_at, is_sound, is_wrong, last_at, sound_points_are_in_order }
 import ./report { Query, Report, Tally, add_to_pumps, has_sides }
 import ./slopes { Slope }
@@ -121,6 +121,7 @@ fn History.tally(self, query: Query) -> Tally {
   var tally = Tally.new(query)
   proof tally.skip(@points, query, query.start, @reached(query, low))
   for position in low..high {
+    // The tally has all of the period's times before this point.
     invariant tally.describes(@points, query, @reached(query, position))
 
     @add_line(edit tally, query, position)
@@ -137,7 +138,6 @@ fn History.add_line(self, edit tally: Tally, query: Query, position: Size) {
 
   spec var done = @reached(query, position)
   proof sound_points_are_in_order(@points)
-  prove every time in done..@reached(query, position + 1) { last_at(@points, time) == position }
   if @line_from(position) is some(line) {
     (start, end) = (max(line.from.time, query.start), Int(min(line.end(), query.end)))
     if start < end {
@@ -169,12 +169,6 @@ fn History.pump_starts(self, start: Int, end: Int) -> [u64; pump_count] {
     }
 
     started = @points[position].reading.pumps & ~@points[position - 1].reading.pumps
-    prove every pump in 0..pump_count {
-      runs(started, pump) == is_start(@points, pump, position)
-    } by {
-      starts_by_bits(@points[position - 1].reading.pumps, @points[position].reading.pumps, pump)
-    }
-
     add_to_pumps(edit totals, started, 1)
   }
 

@@ -5,9 +5,7 @@
 
 part proofs/round_trip, proofs/unthinned
 
-import ./counts {
-  Kind, is_kind, is_start, starts, starts_add_up, starts_between, times, times_add_up,
-}
+import ./counts { Kind, is_kind, is_start, starts, starts_add_up, starts_between, times }
 import ./history { History }
 import ./reading { Point, Reading, passes_within, pump_count }
 import ./redrawn { drawn_at, is_sound, last_at, sound_points_are_in_order }
@@ -42,8 +40,6 @@ pub proof fn counts_add_up(history: History, query: Query, middle: Int) {
     times(history.points, query.bad_flags, kind, query.start, query.end)
       == times(history.points, query.bad_flags, kind, query.start, middle)
         + times(history.points, query.bad_flags, kind, middle, query.end)
-  } by {
-    times_add_up(history.points, query.bad_flags, kind, query.start, middle, query.end)
   }
 
   prove every pump in 0..pump_count {

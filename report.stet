@@ -114,13 +114,6 @@ fn add_sides(
   claim has_sides(watched, points, query, last + 1)
 
   for i, level in query.watched {
-    invariant watched.size == query.watched.size
-    invariant every j in 0..watched.size {
-      until = if j < i { last + 1 } else { first }
-      watched[j].above == query.times(points, :above(query.watched[j]), until)
-        and watched[j].below == query.times(points, :below(query.watched[j]), until)
-    }
-
     sides = line.sides(level, first, last)
     proof line_adds_sides(points, query, line, first, last, level, sides)
     watched[i].above += sides.above

@@ -13,8 +13,6 @@ pub proof fn Tally.skip(self, points: [Point], query: Query, from: Int, until: I
     if kind is not :no_level {
       query.times(points, kind, until) == query.times(points, kind, from)
     }
-  } by {
-    times_grow(points, query.bad_flags, kind, query.start, from, until, from, from)
   }
 }
 

@@ -12,10 +12,7 @@ proof fn reading_is_drawn(trend: Trend, reading: Reading) {
       <= drawn.top
       <= (reading.level + tolerance) * drawn.bottom
 
-  kept_points_are_sound(trend)
-  sound_points_are_in_order(trend.points)
   i = last_at(trend.points, reading.time)
-  prove i >= 0
   if trend.points[i].reading.time == reading.time {
     prove trend.points[i].reading == reading
   } else {

@@ -6,8 +6,6 @@ proof fn totals_add_up(points: [Point], bad_flags: u32, start: Int, middle: Int,
   require start <= middle <= end
   claim good_total(points, bad_flags, start, end)
     == good_total(points, bad_flags, start, middle) + good_total(points, bad_flags, middle, end)
-
-  range_list_join(start, middle, end)
 }
 
 // Times that aren't good add nothing.
@@ -25,7 +23,6 @@ pub proof fn Spread.skip(
   claim @describes(points, bad_flags, start, until, good)
 
   totals_add_up(points, bad_flags, start, from, until)
-  prove good_total(points, bad_flags, from, until) == 0
 }
 
 spec fn is_good_line(points: [Point], bad_flags: u32, line: Line, first: Int, last: Int) -> Bool {
@@ -54,8 +51,6 @@ proof fn close_multiples(exact: Int, run: Int, count: Int, mean: Int, total: Int
   require run > 0 and count > 0 and mean * run <= exact < (mean + 1) * run
   require total * run <= exact * count < (total + count) * run
   claim -count <= mean * count - total <= count
-
-  prove mean * run * count <= exact * count < (mean + 1) * run * count
 }
 
 proof fn ends_are_extreme(line: Line, first: Int, time: Int, last: Int) {
@@ -83,8 +78,6 @@ pub proof fn Spread.grows(
   require line.is_drawn(points, first, last) and (line.from.quality & bad_flags) == 0
   require after.has_added(self, line, first, last)
   claim after.describes(points, bad_flags, start, last + 1, good + last - first + 1)
-
-  prove is_good_line(points, bad_flags, line, first, last)
 
   line_total(points, bad_flags, line, first, last)
   totals_add_up(points, bad_flags, start, first, last + 1)

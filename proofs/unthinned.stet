@@ -54,7 +54,6 @@ proof fn span_is_alike(trend: Trend, i: Int, from: Int, to: Int, j: Int) {
   if j > from {
     span_is_alike(trend, i, from, to, j - 1)
     span_has_no_event(trend, i, from, to, j)
-    prove are_alike(trend, trend.readings[j - 1], trend.readings[j])
   }
 }
 
@@ -64,12 +63,6 @@ proof fn same_join(trend: Trend, all: [Point], i: Int, from: Int, to: Int, j: In
   claim trend.points[i].is_joined == all[j].is_joined
 
   if to > from + 1 {
-    prove every k in from + 1..to + 1 {
-      not trend.settings.is_event(trend.readings[k - 1], trend.readings[k])
-    } by {
-      span_has_no_event(trend, i, from, to, k)
-    }
-
     prove every k in from..to + 1 { are_alike(trend, trend.readings[from], trend.readings[k]) } by {
       span_is_alike(trend, i, from, to, k)
     }
@@ -127,8 +120,6 @@ proof fn same_kind(trend: Trend, all: [Point], bad_flags: u32, kind: Kind, time:
         stays_on_side(all, time, level)
       }
     }
-  } else {
-    prove drawn_at(trend.points, time) == drawn_at(all, time)
   }
 }
 
@@ -157,8 +148,6 @@ proof fn starts_at_one_time(points: [Point], pump: Int, time: Int) {
   i = last_at(points, time)
   if i >= 1 and points[i].reading.time == time {
     starts_between(points, pump, time, time + 1, i, i + 1)
-  } else {
-    starts_between(points, pump, time, time + 1, 1, 0)
   }
 }
 
@@ -177,12 +166,6 @@ proof fn same_start(trend: Trend, all: [Point], pump: Int, time: Int) {
       span_is_alike(trend, before + 1, from, to, j - 1)
       span_is_alike(trend, before + 1, from, to, j)
     }
-
-    sound_points_are_in_order(trend.points)
-    prove i == if j == to { before + 1 } else { before }
-  } else {
-    sound_points_are_in_order(trend.points)
-    prove not starts_at(trend.points, pump, time)
   }
 }
 
