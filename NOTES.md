@@ -1,14 +1,14 @@
 # Notes
 
 ## Open questions
-- Should the sample reporter know the daemon's gauges and the form of its comments? If a restarted daemon appends to a line that was cut in a name or a comment, the result, such as `schschie 100 -400 0 0 move`, looks like another gauge's point or a `#` line. Those are passed over, as required, so a line may then be drawn across the outage. README.md warns of it.
+- Should a warning level crossing or a pump switch among bad readings still be stored? The ticket on a faulty sensor's jumps asks for just the first and the last of a bad stretch, and names neither. SPEC.md and rules 3 and 16 require both sides of each, so they're kept. A faulty sensor that jumps back and forth across a warning level therefore still has every such jump stored. Dropping those would change SPEC.md's "always kept", and the times above and below in a report that doesn't count those flags as bad.
 
 ## Rules that must always hold
-1. The redrawn trend is within tolerance of every good reading, and within the tighter one near a warning level.
+1. The redrawn trend is within tolerance of every reading that isn't bad, and within the tighter one near a warning level. A reading is bad if it has any of its gauge's `bad_flags`.
 2. No line is drawn across an outage or a change of quality.
-3. The readings on both sides of a warning level crossing, a pump switch, an outage or a change of quality are kept.
+3. The readings on both sides of a warning level crossing, a pump switch, an outage or a change of quality are kept, even if they're bad.
 4. Every kept point is a reading that was really pushed, given once and in order of time.
-5. The reported error is the largest that the thinning introduced, and is never understated.
+5. The reported error is the largest that the thinning introduced over the readings that aren't bad, and is never understated.
 6. While memory lasts, no reading and no setting can crash the daemon, and a refused reading changes nothing. A refusal gives the time of the last accepted reading.
 7. Neighboring points are joined wherever rule 2 allows, and each line goes as far as rules 1 to 3, `max_pending` and the daemon's flushes allow.
 8. Readings only wait while some slope could represent them all.
@@ -18,26 +18,28 @@
 12. The sample daemon takes no reading from a line that lacks its newline or holds a zero byte, even the last line. It reports that line, goes on, and ends with exit code 1.
 13. The sample daemon refuses a reading, missing or not, that's more than 60 seconds ahead of the system clock when its line is taken. That leaves what's stored exactly as if the line had never come. It reports the line, goes on, and ends with exit code 1.
 14. Stopping the sample daemon by SIGTERM or SIGINT stores exactly what ending its input at that place would, with the same exit code. It waits for no more input, and neither slow storage nor a second signal changes the outcome.
-15. Read back from a flushed gauge's points, every reading's level is within its tolerance, and no level is given inside an outage.
+15. Read back from a flushed gauge's points, the level of every reading that isn't bad is within its tolerance, and no level is given inside an outage.
 16. Thinning changes no count. Watching the gauge's own warning levels, a report has exactly the counts that keeping every reading would give.
 17. Two adjoining periods' counts add up to those of the whole.
 18. A list of points is refused, at the first wrong one, exactly when a point isn't later than the one before, or is joined though it or the one before is missing or their qualities differ. The first point's join is ignored.
 19. Any times and levels that a gauge accepts can be read back. While memory lasts, no points and no question can crash the caller.
 20. A question's cost doesn't grow with the period's length in time, or much with the points outside it.
 21. Given a damaged or malformed line, or a refused point, the sample reporter names the line, prints no report, and exits with 1.
+22. Whatever a gauge's `bad_flags` are, the readings that aren't bad give exactly the points and joins that they give with none.
+23. No tolerance applies to a bad reading. Of a stretch of them with the same quality, just the first and the last are kept, besides what rule 3, `max_pending` and the daemon's flushes require.
 
 ## Other rules
 - Touching a warning level is a crossing. Below, on and above are three sides, and any move between them is kept. There's no dead band, so ripple there is kept too.
 - Each reading says which pumps run, and any change in that is a pump switch. Nothing is guessed from the level.
 - An outage is a missing reading, or a silence longer than the gauge's `max_gap`.
-- Quality flags mean nothing to the library. Any change in them breaks the line, and flagged readings get the same tolerance as good ones.
+- Any change in the quality flags breaks the line, even from one bad quality to another. Readings that have only flags outside `bad_flags` get the same tolerance as those with none.
 - Of a run of missing readings, the first and the last are kept, and one every `max_pending`. So is a pump switch among them, so the daemon should repeat the last known `pumps` if a poll fails.
 - A silence is only noticed at the next push, since the library has no clock. Until then the readings before it stay pending, unless the daemon flushes.
-- Flagged readings count toward the reported error, which covers the gauge's whole life and is never reset.
+- Flagged readings that aren't bad count toward the reported error, which covers the gauge's whole life and is never reset.
 - After the daemon's clock is set back, readings are refused until it catches up. To go on at once, flush the gauge and make a new one, whose reported error starts again from 0.
 - A new gauge's first point is never joined to an earlier one.
 - The sample daemon gives one reason for refusing a line, the first that applies: damaged, malformed or of no known gauge, too far in the future, or not later than the reading before.
 - The mean is that of the exact line, and not of the rounded levels. It's exact whenever that's a whole number of thousandths.
 - The first point of a list is never a pump start, since it has no point before. The point before a period's first may lie outside the period.
 - The sample reporter names only the first wrong line. A damaged `#` line is wrong too, and so are a blank line and a malformed line of another gauge. Other gauges' points aren't checked for their order or joins.
-- The sample reporter doesn't know the daemon's gauges. A name that has no points gets reports without any level.
+- The sample reporter doesn't know the daemon's gauges, their bad flags or the form of its comments. A name that has no points gets reports without any level.
