@@ -122,7 +122,10 @@ fn Fan.narrow(edit self, run: [Reading], settings: Settings) {
       allowed.has(Slope.between(start, to)) or settings.misses(start, to, run)
     }
   } by {
-    if reading.is_missing { settings.ignores_missing(start, to, reading) }
+    if reading.is_missing or settings.is_bad(reading) {
+      settings.ignores_missing_or_bad(start, to, reading)
+    }
+
     if settings.tolerates(start, to, reading) {
       near_line_is_in_range(start, to, reading, settings.tolerance_for(reading))
     }

@@ -22,7 +22,11 @@ pub data Settings {
   // A point is kept as soon as this many readings are pending. That bounds the gauge's memory, and
   // what's lost if the daemon dies.
   max_pending: u32,
+  // A reading is bad if its quality has any of these flags. No tolerance applies to it.
+  bad_flags: u32 = 0,
 }
+
+pub fn Settings.is_bad(self, reading: Reading) -> Bool { (reading.quality & @bad_flags) != 0 }
 
 fn Warning.is_near(self, level: i32) -> Bool { (Int(level) - @level).abs() <= @margin }
 
@@ -36,7 +40,7 @@ const unlimited_tolerance = u32.max_value()
 
 pub fn Settings.tolerance_for(self, reading: Reading) -> u32 {
   // It's the smallest of the tolerances that apply.
-  claim if not reading.is_missing {
+  claim if not reading.is_missing and not @is_bad(reading) {
     result <= @tolerance and every warning in @warnings {
       if -warning.margin <= reading.level - warning.level <= warning.margin {
         result <= warning.tolerance
@@ -49,10 +53,10 @@ pub fn Settings.tolerance_for(self, reading: Reading) -> u32 {
       and result == warning.tolerance
   }
 
-  // A missing reading has no level to stay near.
-  claim if reading.is_missing { result == u32.max_value() }
+  // A missing reading has no level to stay near, and a bad one's isn't believed.
+  claim if reading.is_missing or @is_bad(reading) { result == u32.max_value() }
 
-  if not reading.has_level() { return unlimited_tolerance }
+  if not reading.has_level() or @is_bad(reading) { return unlimited_tolerance }
 
   var tightest = @tolerance
   for warning in @warnings {
@@ -70,7 +74,7 @@ pub fn Settings.is_break(self, before: Reading, after: Reading) -> Bool {
     or i128(after.time) - before.time > @max_gap
 }
 
-// Whether two consecutive readings both have to be kept.
+// Whether two consecutive readings both have to be kept. It makes no difference if they're bad.
 pub fn Settings.is_event(self, before: Reading, after: Reading) -> Bool {
   // The water never reaches, passes or leaves a warning level unnoticed.
   claim every warning in @warnings {
@@ -113,6 +117,7 @@ pub spec fn Settings.misses(self, from: Reading, to: Reading, readings: [Reading
   any reading in readings {
     from.time < reading.time < to.time
       and not reading.is_missing
+      and not @is_bad(reading)
       and not @tolerates(from, to, reading)
   }
 }
@@ -131,7 +136,7 @@ pub proof fn Settings.allows_still_water(self, from: Reading, to: Reading, readi
   claim not @rules_out(from, to, readings)
 }
 
-pub proof fn Settings.ignores_missing(self, from: Reading, to: Reading, reading: Reading) {
-  require from.time < reading.time < to.time and reading.is_missing
+pub proof fn Settings.ignores_missing_or_bad(self, from: Reading, to: Reading, reading: Reading) {
+  require from.time < reading.time < to.time and (reading.is_missing or @is_bad(reading))
   claim @tolerates(from, to, reading)
 }

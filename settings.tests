@@ -25,6 +25,19 @@ test "a missing reading's level asks nothing of a line" {
   expect canal.tolerance_for(Reading { time: 0, level: 100, is_missing: true }) == 0xffff_ffff
 }
 
+test "a reading is bad if it has any of the bad flags" {
+  wary = Settings { ..canal, bad_flags: 0x8000_0005 }
+  expect wary.is_bad(Reading { time: 0, level: 0, quality: each(1, 4, 5, 3, 0x8000_0000) })
+  expect not wary.is_bad(Reading { time: 0, level: 0, quality: each(0, 2, 0x7fff_fffa) })
+  expect not canal.is_bad(Reading { time: 0, level: 0, quality: 0xffff_ffff })
+}
+
+test "a bad reading's level asks nothing of a line, even at a warning level" {
+  wary = Settings { ..canal, bad_flags: 1 }
+  expect wary.tolerance_for(Reading { time: 0, level: each(0, 100), quality: 1 }) == 0xffff_ffff
+  expect wary.tolerance_for(Reading { time: 0, level: 100, quality: 2 }) == 1
+}
+
 fn is_crossing(before: i32, after: i32) -> Bool {
   canal.is_event(Reading { time: 0, level: before }, Reading { time: 1, level: after })
 }

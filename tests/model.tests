@@ -21,8 +21,13 @@ fn miss(from: Reading, to: Reading, reading: Reading) -> Int {
   Int(-(weighted.abs() * -1000).floor_div(since + until))
 }
 
+// Whether a reading has a level, and none of the bad flags.
+fn is_believed(settings: Settings, reading: Reading) -> Bool {
+  not reading.is_missing and (reading.quality & ~settings.bad_flags) == reading.quality
+}
+
 fn is_close_enough(settings: Settings, reading: Reading, error: Int) -> Bool {
-  if reading.is_missing { return true }
+  if not is_believed(settings, reading) { return true }
   error <= Int(settings.tolerance) * 1000 and settings.warnings.all(warning => {
     (Int(reading.level) - warning.level).abs() > warning.margin
       or error <= Int(warning.tolerance) * 1000
@@ -98,7 +103,7 @@ pub fn canal_readings(edit rng: random.Rng, count: Size) -> List<Reading> {
   for _ in 0..count {
     if rng.chance(0.03) { drift = rng.below(21) - 10 }
     if rng.chance(0.01) { reading.pumps = u32(rng.below(4)) }
-    if rng.chance(0.01) { reading.quality = u32(rng.below(3)) }
+    if rng.chance(0.01) { reading.quality = u32(rng.below(4)) }
     if rng.chance(0.02) { reading.is_missing = rng.chance(0.3) }
     tenths += drift
     reading.time += 1 + rng.below(if rng.chance(0.03) { 6 } else { 2 })
@@ -118,7 +123,13 @@ pub fn canal_settings(edit rng: random.Rng) -> Settings {
     }
   })
 
-  Settings { tolerance: u32(rng.below(9)), warnings, max_gap: 3, max_pending: u32(rng.below(80)) }
+  Settings {
+    tolerance: u32(rng.below(9)),
+    warnings,
+    max_gap: 3,
+    max_pending: u32(rng.below(80)),
+    bad_flags: u32(rng.below(4)),
+  }
 }
 
 test "agrees with the model on a noisy canal" (seed: u64) {
@@ -157,7 +168,7 @@ fn reply_to(edit gauge: Gauge, call: Call) -> Reply {
 // Whether one straight line from `from` can be close enough to all of `readings`. It can, unless
 // the lowest that it may pass at one of them is too high for another.
 fn can_pass_all(settings: Settings, from: Reading, readings: [Reading]) -> Bool {
-  gates = readings.filter(reading => not reading.is_missing).map(reading => {
+  gates = readings.filter(reading => is_believed(settings, reading)).map(reading => {
     near = settings.warnings.filter(it => (Int(reading.level) - it.level).abs() <= it.margin)
     slack = min(settings.tolerance, near.map(it => it.tolerance).min() else settings.tolerance)
     rise = i128(reading.level) - from.level

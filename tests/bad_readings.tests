@@ -1,0 +1,126 @@
+// What a gauge stores while its sensor is faulty.
+
+import /history { History }
+import /reading { Point, Reading }
+import /report { Query }
+import /settings { Settings, Warning }
+import /thinner { Gauge }
+
+// The sample daemon's first gauge.
+const schie = Settings {
+  tolerance: 5,
+  warnings: [
+    Warning { level: -300, margin: 20, tolerance: 1 },
+    Warning { level: -550, margin: 20, tolerance: 1 },
+  ],
+  max_gap: 5,
+  max_pending: 3600,
+  bad_flags: 1,
+}
+
+const trusting = Settings { ..schie, bad_flags: 0 }
+
+data Stored { points: List<Point>, error: Int }
+
+// Flushes after each of the times in `flushes`, and at the end.
+fn thin(settings: Settings, readings: [Reading], flushes: [Int] = []) -> Stored {
+  var gauge = Gauge.new(settings), points = List<Point>()
+  for reading in readings {
+    points += gauge.push(reading)
+    if flushes.has(reading.time) { points += gauge.flush() }
+  }
+
+  points += gauge.flush()
+  Stored { points, error: gauge.largest_error_thousandths() }
+}
+
+// The times of the points, with a dash for each line, as in "0-4 5-9".
+fn Stored.sketch(self) -> Text {
+  var text = ""
+  for point in @points {
+    text.add(if point.is_joined { "-" } else { " " })
+    text.add_int(point.reading.time)
+  }
+
+  text.trim()
+}
+
+fn each_second(levels: [i32], quality: u32) -> List<Reading> {
+  List.filled_by(levels.size, time => Reading { time, level: levels[time], quality })
+}
+
+// Bad readings that alternate between two levels.
+fn jumps(count: Size) -> List<Reading> {
+  each_second(List.filled_by(count, time => if time % 2 == 0 { i32(-370) } else { -470 }), 1)
+}
+
+fn short_fault() -> List<Reading> {
+  var readings = each_second([-400, -401, -400, -450, -360, -480, -390, -402, -402], 0)
+  for i in 3..7 { readings[i].quality = 1 }
+  readings
+}
+
+test "just the first and the last of a bad stretch are stored" {
+  expect thin(schie, short_fault()).sketch() == "0-2 3-6 7-8"
+  expect thin(trusting, short_fault()).sketch() == "0-2 3-4-5-6 7-8"
+}
+
+test "a bad stretch is read back as its line, and a report leaves it out" {
+  history = History.open(thin(schie, short_fault()).points)
+  expect history.level_at(4) is some(level) and level.thousandths == -430_000 and level.quality == 1
+
+  query = Query { start: 0, end: 9, bad_flags: 1 }
+  report = history.report(query)
+  expect report.good == 5 and report.flagged == 4
+  expect report.levels is some(levels)
+    and (levels.lowest, levels.highest, levels.mean) == (-402_000, -400_000, -400_800)
+
+  expect History.open(thin(trusting, short_fault()).points).report(query) == report
+}
+
+test "no tolerance applies near a warning level, unless the reading has only other flags" {
+  levels: List<i32> = [-310, -302, -318, -303, -310]
+  expect thin(schie, each_second(levels, each(1, 3))).sketch() == "0-4"
+  expect thin(schie, each_second(levels, 2)).sketch() == "0-1-2-3-4"
+}
+
+test "another bad quality ends a stretch" {
+  var readings = jumps(6)
+  for i in 3..6 { readings[i].quality = 3 }
+  expect thin(schie, readings).sketch() == "0-2 3-5"
+}
+
+test "a silence ends a stretch" {
+  var readings = jumps(6)
+  for i in 3..6 { readings[i].time += 5 }
+  expect thin(schie, readings).sketch() == "0-2 8-10"
+}
+
+test "a missing reading ends a stretch" {
+  var readings = jumps(7)
+  readings[3].is_missing = true
+  expect thin(schie, readings).sketch() == "0-2 3 4-6"
+}
+
+test "max_pending and a flush still store a point in a bad stretch" {
+  expect thin(Settings { ..schie, max_pending: 3 }, jumps(8)).sketch() == "0-3-6-7"
+  expect thin(schie, jumps(8), flushes: [4]).sketch() == "0-4-7"
+}
+
+test "both sides of a crossing are still stored in a bad stretch" {
+  readings = each_second([-370, -470, -360, -480, -250, -200, -290, -210], 1)
+  expect thin(schie, readings).sketch() == "0-3-4-7"
+}
+
+test "both sides of a pump switch are still stored in a bad stretch" {
+  var readings = jumps(8)
+  for i in 4..8 { readings[i].pumps = 1 }
+  expect thin(schie, readings).sketch() == "0-3-4-7"
+}
+
+test "the highest flag can be bad, and no jump is too large to drop" {
+  settings = Settings { ..schie, warnings: [], tolerance: 0, bad_flags: 0x8000_0000 }
+  stored =
+    thin(settings, each_second([i32.min_value(), i32.max_value(), i32.min_value()], 0x8000_0000))
+  expect stored.sketch() == "0-2"
+}
