@@ -112,7 +112,7 @@ export fn Gauge.flush(edit self) -> List<Point> {
 }
 
 // The furthest that any line so far passes above or below a reading, in thousandths of a level's
-// unit, rounded up. Pending readings don't count until a line covers them.
+// unit, rounded up. Bad readings don't count, and nor do pending ones until a line covers them.
 export fn Gauge.largest_error_thousandths(self) -> Int {
   claim result == @trend.largest_error
 

@@ -4,7 +4,7 @@ import ./reading { Point, Reading, is_in_order, passes_within }
 import ./settings { Settings }
 
 pub type Trend {
-  // In thousandths of a level's unit, rounded up.
+  // Over the readings that aren't bad, in thousandths of a level's unit, rounded up.
   pub readonly largest_error: Int = 0,
   pub readonly settings: Settings,
   // Every reading that has been kept or dropped so far, and every point that was made.
@@ -72,10 +72,12 @@ pub type Trend {
       }
     }
   }
-  // **Error.** No line is further than `largest_error` from a reading along it.
+  // **Error.** No line is further than `largest_error` from a reading along it that isn't bad.
   claim every i in 1..@points.size {
     every reading in @readings {
-      if @points[i].is_joined and is_between(@points[i - 1], reading, @points[i]) {
+      if @points[i].is_joined
+          and is_between(@points[i - 1], reading, @points[i])
+          and not @settings.is_bad(reading) {
         passes_within(@points[i - 1].reading, @points[i].reading, reading, @largest_error)
       }
     }
@@ -86,6 +88,7 @@ pub type Trend {
     any reading in @readings {
       @points[i].is_joined
         and is_between(@points[i - 1], reading, @points[i])
+        and not @settings.is_bad(reading)
         and not passes_within(
           @points[i - 1].reading,
           @points[i].reading,
@@ -128,7 +131,12 @@ pub fn Trend.span(edit self, run: [Reading]) -> Point {
   claim @settings == old @settings
 
   reading = run[run.size - 1]
-  if reading.has_level() { @largest_error = max(@largest_error, line_error(run)) }
+
+  // A run has one quality, so all of its readings are bad or none is.
+  if reading.has_level() and not @settings.is_bad(reading) {
+    @largest_error = max(@largest_error, line_error(run))
+  }
+
   point = Point { reading, is_joined: reading.has_level() }
   @readings = proof_only(@readings + run[1..])
   @points = proof_only(@points + [point])

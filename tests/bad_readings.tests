@@ -62,6 +62,7 @@ fn short_fault() -> List<Reading> {
 
 test "just the first and the last of a bad stretch are stored" {
   expect thin(schie, short_fault()).sketch() == "0-2 3-6 7-8"
+  expect thin(schie, short_fault()).error == 1000
   expect thin(trusting, short_fault()).sketch() == "0-2 3-4-5-6 7-8"
 }
 
@@ -80,8 +81,17 @@ test "a bad stretch is read back as its line, and a report leaves it out" {
 
 test "no tolerance applies near a warning level, unless the reading has only other flags" {
   levels: List<i32> = [-310, -302, -318, -303, -310]
-  expect thin(schie, each_second(levels, each(1, 3))).sketch() == "0-4"
+  stored = thin(schie, each_second(levels, each(1, 3)))
+  expect stored.sketch() == "0-4" and stored.error == 0
   expect thin(schie, each_second(levels, 2)).sketch() == "0-1-2-3-4"
+}
+
+test "a bad reading doesn't count toward the error, and one with only other flags does" {
+  readings = each_second([-400, -396, -400], 1)
+  expect thin(each(schie, trusting), readings).sketch() == "0-2"
+  expect thin(schie, readings).error == 0
+  expect thin(trusting, readings).error == 4000
+  expect thin(schie, each_second([-400, -396, -400], 2)).error == 4000
 }
 
 test "another bad quality ends a stretch" {
@@ -122,5 +132,5 @@ test "the highest flag can be bad, and no jump is too large to drop" {
   settings = Settings { ..schie, warnings: [], tolerance: 0, bad_flags: 0x8000_0000 }
   stored =
     thin(settings, each_second([i32.min_value(), i32.max_value(), i32.min_value()], 0x8000_0000))
-  expect stored.sketch() == "0-2"
+  expect stored.sketch() == "0-2" and stored.error == 0
 }

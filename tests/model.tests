@@ -69,7 +69,9 @@ fn Outcome.keep_furthest(edit self, settings: Settings, readings: [Reading], sta
   is_joined = not to.is_missing and not is_interrupted(settings, readings[end - 1], to)
   @points.push(Point { reading: to, is_joined })
   if is_joined {
-    for reading in readings[start..end] { @error = max(@error, miss(from, to, reading)) }
+    for reading in readings[start..end] {
+      if is_believed(settings, reading) { @error = max(@error, miss(from, to, reading)) }
+    }
   }
 
   end
