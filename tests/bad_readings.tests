@@ -1,5 +1,7 @@
 // What a gauge stores while its sensor is faulty.
 
+import random
+import ./model { canal_readings, canal_settings }
 import /history { History }
 import /reading { Point, Reading }
 import /report { Query }
@@ -133,4 +135,54 @@ test "the highest flag can be bad, and no jump is too large to drop" {
   stored =
     thin(settings, each_second([i32.min_value(), i32.max_value(), i32.min_value()], 0x8000_0000))
   expect stored.sketch() == "0-2" and stored.error == 0
+}
+
+// Compares a gauge with one that has no bad flags, and is otherwise the same.
+fn expect_good_readings_unchanged(settings: Settings, readings: [Reading], flushes: [Int]) {
+  wary = thin(settings, readings, flushes)
+  plain = thin(Settings { ..settings, bad_flags: 0 }, readings, flushes)
+  expect wary.points.filter(point => (point.reading.quality & settings.bad_flags) == 0)
+    == plain.points.filter(point => (point.reading.quality & settings.bad_flags) == 0)
+
+  // The error is what it would be if the bad readings had no level.
+  blanked = readings.map(reading => {
+    Reading { ..reading, is_missing: reading.is_missing or settings.is_bad(reading) }
+  })
+
+  expect wary.error == thin(Settings { ..settings, bad_flags: 0 }, blanked, flushes).error
+
+  // A report that counts at least those flags as bad can't tell the two apart, at any level.
+  query = Query {
+    start: Int.min_value(),
+    end: Int.max_value(),
+    watched: readings.first_items(20).map(reading => reading.level),
+    bad_flags: settings.bad_flags | each(0, 2),
+  }
+
+  expect History.open(wary.points).report(query) == History.open(plain.points).report(query)
+}
+
+test "bad flags change nothing for the other readings of a noisy canal" (seed: u64) {
+  var rng = random.new(seed)
+  settings = canal_settings(edit rng)
+  readings = canal_readings(edit rng, 400)
+  flushes = List.filled_by(rng.below(20), _ => rng.below(600) - 100)
+  expect_good_readings_unchanged(settings, readings, flushes)
+}
+
+test "nor do they for any settings and readings" (
+  settings: Settings,
+  drawn: List<Reading>,
+  flushes: List<Int>,
+) {
+  var readings = drawn.sorted_by(reading => reading.time)
+  readings.dedup_by(reading => reading.time)
+  expect_good_readings_unchanged(settings, readings, flushes)
+}
+
+test "a bad stretch of any levels and times takes two points" (levels: Map<Int, i32>) {
+  settings = Settings { ..schie, warnings: [], tolerance: 0, max_gap: u64.max_value() }
+  readings = levels.map((time, level) => Reading { time, level, quality: 1 })
+  stored = thin(settings, readings.sorted_by(reading => reading.time))
+  expect stored.points.size == min(levels.size, 2) and stored.error == 0
 }
