@@ -30,6 +30,27 @@ vliet 27 -423 0 0 line
 # vliet: largest error 4.000 mm
 END
 
+# Two hours of jumps take three points if they have flag 1. With all the other flags, each is kept.
+jumps() {
+  awk -v gauge="$1" -v quality="$2" 'BEGIN {
+    for (time = 0; time < 7200; time++) print gauge, time, time % 2 ? -470 : -370, quality, 0
+  }' | dist/daemon > dist/stored.txt
+}
+
+for gauge in schie vliet; do
+  jumps $gauge 1
+  grep -v '^#' dist/stored.txt > dist/points.txt
+  diff - dist/points.txt <<END
+$gauge 0 -370 1 0 move
+$gauge 3600 -370 1 0 line
+$gauge 7199 -470 1 0 line
+END
+  grep -qxF "# $gauge: largest error 0.000 mm" dist/stored.txt
+
+  jumps $gauge 4294967294
+  test "$(grep -c "^$gauge " dist/stored.txt)" = 7200
+done
+
 # Bad lines are reported, and the good ones around them are still stored.
 status=0
 dist/daemon > dist/stored.txt 2>&1 <<'END' || status=$?

@@ -25,6 +25,9 @@ static thinner_Warning schie_warnings[] = {
   {.level = -550, .margin = 20, .tolerance = 1},
 };
 
+// The quality flag of a reading from a faulty sensor.
+enum { faulty = 1 };
+
 typedef struct {
   const char *name;
   thinner_Settings settings;
@@ -36,8 +39,10 @@ static Station stations[] = {
    .settings = {.tolerance = 5,
                 .warnings = {.data = schie_warnings, .size = 2},
                 .max_gap = 5,
-                .max_pending = 3600}},
-  {.name = "vliet", .settings = {.tolerance = 10, .max_gap = 5, .max_pending = 3600}},
+                .max_pending = 3600,
+                .bad_flags = faulty}},
+  {.name = "vliet",
+   .settings = {.tolerance = 10, .max_gap = 5, .max_pending = 3600, .bad_flags = faulty}},
 };
 
 enum { station_count = sizeof stations / sizeof stations[0] };
