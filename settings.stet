@@ -107,6 +107,13 @@ pub spec fn Settings.is_uneventful(self, run: [Reading]) -> Bool {
   every i in 1..run.size { not @is_event(run[i - 1], run[i]) }
 }
 
+pub proof fn Settings.uneventful_is_alike(self, run: [Reading]) {
+  require @is_uneventful(run)
+  claim every reading in run {
+    reading.quality == run[0].quality and reading.is_missing == run[0].is_missing
+  }
+}
+
 // Whether the line from `from` to `to` is within the tolerance that applies to `reading`.
 pub spec fn Settings.tolerates(self, from: Reading, to: Reading, reading: Reading) -> Bool {
   passes_within(from, to, reading, @tolerance_for(reading) * 1000)

@@ -133,6 +133,7 @@ pub fn Trend.span(edit self, run: [Reading]) -> Point {
   reading = run[run.size - 1]
 
   // A run has one quality, so all of its readings are bad or none is.
+  proof @settings.uneventful_is_alike(run)
   if reading.has_level() and not @settings.is_bad(reading) {
     @largest_error = max(@largest_error, line_error(run))
   }
