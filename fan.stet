@@ -59,6 +59,7 @@ pub fn Fan.advance(edit self, run: [Reading], settings: Settings) -> Bool {
   proved require @is_thorough(run, settings) and not @slopes.is_empty()
   claim @describes(run, settings) and @is_thorough(run, settings)
   claim run.size == 1 or @end > 0
+  claim @end <= max(settings.max_pending, 1)
   claim result or (@seen == run.size and @has_room(settings))
   claim result or (not @slopes.is_empty() and has_slope(run, settings))
 

@@ -38,6 +38,52 @@ pub spec fn are_longest(
   }
 }
 
+// Whether each line stops in time, before it drops `max_pending` of `readings`. It may always go
+// to the next one.
+pub spec fn are_within_limit(settings: Settings, points: [Point], readings: [Reading]) -> Bool {
+  opaque
+  every i in 1..points.size {
+    dropped(points[i - 1].reading, points[i].reading, readings) < max(settings.max_pending, 1)
+  }
+}
+
+pub spec fn dropped(from: Reading, to: Reading, readings: [Reading]) -> Int {
+  readings.count(reading => from.time < reading.time < to.time)
+}
+
+pub spec fn is_kept(points: [Point], reading: Reading) -> Bool {
+  any point in points { point.reading == reading }
+}
+
+// A new line from the last point only drops readings that came after it.
+pub proof fn stay_within_limit(
+  settings: Settings,
+  points: [Point],
+  readings: [Reading],
+  later: [Reading],
+  point: Point,
+) {
+  require are_within_limit(settings, points, readings) and is_in_order(readings + later)
+  require every kept in points { readings.has(kept.reading) }
+  require points.is_empty() or readings.last() == points[points.size - 1].reading
+  require later.last() == point.reading and later.size <= max(settings.max_pending, 1)
+  claim are_within_limit(settings, points + [point], readings + later)
+
+  prove every i in 1..points.size {
+    dropped(points[i - 1].reading, points[i].reading, readings + later)
+      == dropped(points[i - 1].reading, points[i].reading, readings)
+  } by {
+    prove every reading in later { points[i].reading.time < reading.time }
+    prove dropped(points[i - 1].reading, points[i].reading, later) == 0
+  }
+
+  if points.last() is some(last) {
+    prove dropped(last.reading, point.reading, readings) == 0
+    prove dropped(last.reading, point.reading, later) < later.size
+    prove dropped(last.reading, point.reading, readings + later) < later.size
+  }
+}
+
 // Later readings allow no longer line, and nor does having to keep more.
 pub proof fn stay_longest(
   settings: Settings,

@@ -9,7 +9,9 @@ must not panic
 
 import ./fan { Fan, has_slope }
 import ./history  // This puts its exports in the library too.
-import ./longest { are_longest, longest_in_run_is_longest, required_end_is_longest, stay_longest }
+import ./longest {
+  are_longest, is_kept, longest_in_run_is_longest, required_end_is_longest, stay_longest,
+}
 import ./reading { Point, Reading, is_in_order }
 import ./settings { Settings }
 import ./trend { Trend }
@@ -34,6 +36,8 @@ pub type Gauge {
   claim @fan.has_room(@trend.settings) and not @fan.slopes.is_empty()
   // **Longest lines.** No line could go further than it does, whatever is pushed later.
   claim are_longest(@trend.settings, @trend.points, @pushed(), @required)
+  // **Required.** Each reading that has to be kept has been.
+  claim every reading in @required { is_kept(@trend.points, reading) }
   // **Settings.** This is proved of each method. The C header lists it as not proved, so `push`
   // and `flush`, the only exports that edit a gauge, each claim it again.
   claim every method { identical(@trend.settings, old @trend.settings) }
@@ -106,8 +110,6 @@ export fn Gauge.flush(edit self) -> List<Point> {
   // **Longest lines.** A flush only requires the latest reading.
   claim @required == old @required + @pushed().last_items(1)
 
-  proof stay_longest(@trend.settings, @trend.points, @pushed(), @required, [], @run.last_items(1))
-  @required = proof_only(@required + @run.last_items(1))
   @settle(is_final: true)
 }
 
@@ -141,8 +143,8 @@ fn Gauge.keep(edit self, reading: Reading) -> List<Point> {
 
 // Keeps the end of each line that can't get longer. If `is_final`, none can.
 fn Gauge.settle(edit self, is_final: Bool) -> List<Point> {
-  proved require if is_final and @run.last() is some(latest) { @required.has(latest) }
-  claim @pushed() == (old self).pushed() and @required == old @required
+  claim @pushed() == (old self).pushed()
+  claim @required == if is_final { old @required + @pushed().last_items(1) } else { old @required }
   claim @trend.points == old @trend.points + result
   claim if is_final { @pending().is_empty() }
   claim @pending().size < max(@trend.settings.max_pending, 1)
@@ -150,7 +152,12 @@ fn Gauge.settle(edit self, is_final: Bool) -> List<Point> {
 
   if @run.is_empty() { return [] }
 
-  spec pushed = @pushed()
+  if is_final {
+    proof stay_longest(@trend.settings, @trend.points, @pushed(), @required, [], @run.last_items(1))
+    @required = proof_only(@required + @run.last_items(1))
+  }
+
+  spec pushed = @trend.readings + @run[1..]
   prove is_in_order(pushed)
   var points = List<Point>(), start = 0
   while start < @run.size - 1 {
@@ -161,6 +168,9 @@ fn Gauge.settle(edit self, is_final: Bool) -> List<Point> {
     invariant @fan.is_thorough(@run[start..], @trend.settings)
     invariant pushed == @trend.readings + @run[start + 1..]
     invariant are_longest(@trend.settings, @trend.points, pushed, @required)
+    invariant every reading in @required {
+      is_kept(@trend.points, reading) or (is_final and reading == @run[@run.size - 1])
+    }
 
     rest = @run[start..]
     is_over = @fan.advance(rest, @trend.settings)

@@ -1,5 +1,6 @@
 // Makes the points of a redrawn trend, and measures how far it strays from the readings.
 
+import ./longest { are_within_limit, stay_within_limit }
 import ./reading { Point, Reading, is_in_order, passes_within }
 import ./settings { Settings }
 
@@ -72,6 +73,8 @@ pub type Trend {
       }
     }
   }
+  // **Limit.** No line drops `max_pending` readings or more, if it drops any.
+  claim are_within_limit(@settings, @points, @readings)
   // **Error.** No line is further than `largest_error` from a reading along it that isn't bad.
   claim every i in 1..@points.size {
     every reading in @readings {
@@ -114,6 +117,7 @@ pub fn Trend.step(edit self, previous: Reading?, reading: Reading) -> Point {
   is_joined =
     previous is some(before) and reading.has_level() and not @settings.is_break(before, reading)
   point = Point { reading, is_joined }
+  proof stay_within_limit(@settings, @points, @readings, [reading], point)
   @readings = proof_only(@readings + [reading])
   @points = proof_only(@points + [point])
   point
@@ -122,7 +126,7 @@ pub fn Trend.step(edit self, previous: Reading?, reading: Reading) -> Point {
 // Drops the readings between the first of `run`, which is already kept, and its last.
 pub fn Trend.span(edit self, run: [Reading]) -> Point {
   proved require run.size >= 2 and is_in_order(run) and @readings.last() == run[0]
-  proved require @settings.is_uneventful(run)
+  proved require @settings.is_uneventful(run) and run.size - 1 <= max(@settings.max_pending, 1)
   proved require every i in 1..run.size - 1 {
     @settings.tolerates(run[0], run[run.size - 1], run[i])
   }
@@ -139,6 +143,7 @@ pub fn Trend.span(edit self, run: [Reading]) -> Point {
   }
 
   point = Point { reading, is_joined: reading.has_level() }
+  proof stay_within_limit(@settings, @points, @readings, run[1..], point)
   @readings = proof_only(@readings + run[1..])
   @points = proof_only(@points + [point])
   point
