@@ -3,13 +3,16 @@
 // A gauge's trend has the points that it returned and, after a flush, all the readings that it
 // took.
 
-part proofs/round_trip, proofs/unthinned
+part proofs/bad_readings, proofs/round_trip, proofs/unthinned
 
 import ./counts { Kind, is_kind, is_start, starts, starts_add_up, starts_between, times }
 import ./history { History }
+import ./longest { dropped, is_longest }
 import ./reading { Point, Reading, passes_within, pump_count }
 import ./redrawn { drawn_at, is_sound, last_at, sound_points_are_in_order }
 import ./report { Query, Report }
+import ./settings { Settings }
+import ./thinner { Gauge }
 import ./trend { Trend }
 
 spec fn add_up_to(early: Report, late: Report, whole: Report) -> Bool {
@@ -129,4 +132,36 @@ pub proof fn thinning_changes_no_count(
   } by {
     same_starts(trend, whole.points, pump, query.start, query.end)
   }
+}
+
+spec fn is_flushed(gauge: Gauge) -> Bool { gauge.pushed() == gauge.trend.readings }
+
+// Whether two gauges were given the same readings and flushes, and only their bad flags differ.
+spec fn are_twins(a: Gauge, b: Gauge) -> Bool {
+  is_flushed(a)
+    and is_flushed(b)
+    and a.trend.readings == b.trend.readings
+    and a.required == b.required
+    and a.trend.settings == Settings { ..b.trend.settings, bad_flags: a.trend.settings.bad_flags }
+}
+
+// Bad flags change no event, so the same calls do leave two gauges with the same `required`.
+pub proof fn bad_flags_change_no_event(
+  settings: Settings,
+  bad_flags: u32,
+  before: Reading,
+  after: Reading,
+) {
+  claim Settings { ..settings, bad_flags }.is_event(before, after)
+    == settings.is_event(before, after)
+}
+
+// The readings that aren't bad give exactly the points and joins that they give with no bad flags.
+pub proof fn bad_flags_change_no_other_point(wary: Gauge, plain: Gauge, point: Point) {
+  require are_twins(wary, plain) and plain.trend.settings.bad_flags == 0
+  require (point.reading.quality & wary.trend.settings.bad_flags) == 0
+  claim wary.trend.points.has(point) == plain.trend.points.has(point)
+
+  if wary.trend.points.find(point) is some(i) { twin_has_point(wary, plain, i) }
+  if plain.trend.points.find(point) is some(i) { twin_has_point(plain, wary, i) }
 }

@@ -21,13 +21,13 @@ pub data OutOfOrder { latest: Int }
 
 // One gauge's state.
 pub type Gauge {
-  trend: Trend,
+  pub readonly trend: Trend,
   // The last reading that was kept, and then the pending ones.
   run: List<Reading> = [],
   fan: Fan,
   // The readings that have to be kept, however well a line would pass them. `push` and `flush`
   // claim just which those are.
-  required: ProofOnly<List<Reading>> = proof_only([]),
+  pub readonly required: ProofOnly<List<Reading>> = proof_only([]),
 }
   claim is_in_order(@run) and @run.first() == @trend.readings.last()
   claim @trend.settings.is_uneventful(@run)
@@ -46,7 +46,7 @@ spec fn Gauge.pending(self) -> [Reading] {
   if @run.is_empty() { [] } else { @run[1..] }
 }
 
-spec fn Gauge.pushed(self) -> [Reading] { @trend.readings + @pending() }
+pub spec fn Gauge.pushed(self) -> [Reading] { @trend.readings + @pending() }
 
 spec fn Gauge.required_by(self, reading: Reading) -> [Reading] {
   latest = @pushed().last() else return [reading]

@@ -1,0 +1,137 @@
+// Why bad flags only change the points of bad readings.
+
+part of proved
+
+spec fn is_good_for_both(a: Gauge, b: Gauge, reading: Reading) -> Bool {
+  not a.trend.settings.is_bad(reading) and not b.trend.settings.is_bad(reading)
+}
+
+// Where a reading was dropped, the whole line has its quality.
+proof fn line_has_one_quality(trend: Trend, i: Int, inner: Reading) {
+  require 0 < i < trend.points.size and trend.readings.has(inner)
+
+  spec (from, to) = (trend.points[i - 1].reading, trend.points[i].reading)
+
+  require from.time < inner.time < to.time
+
+  claim every reading in trend.readings {
+    if from.time <= reading.time <= to.time { reading.quality == from.quality }
+  }
+
+  (first, last) = (source(trend, i - 1), source(trend, i))
+  prove is_span(trend, i, first, last) and last > first + 1
+  prove every j in first..last + 1 { trend.readings[j].quality == from.quality } by {
+    span_is_alike(trend, i, first, last, j)
+  }
+}
+
+proof fn drops_no_required(gauge: Gauge, i: Int) {
+  require 0 < i < gauge.trend.points.size
+  claim every reading in gauge.required {
+    not (gauge.trend.points[i - 1].reading.time < reading.time < gauge.trend.points[i].reading.time)
+  }
+
+  kept_points_are_sound(gauge.trend)
+  sound_points_are_in_order(gauge.trend.points)
+}
+
+// A line that one twin may draw, the other may too, so it doesn't stop short of that.
+proof fn goes_as_far(a: Gauge, b: Gauge, i: Int, k: Int) {
+  require are_twins(a, b) and 0 < i < a.trend.points.size and 0 < k < b.trend.points.size
+
+  spec (from, end) = (a.trend.points[i - 1].reading, a.trend.points[i].reading)
+  spec to = b.trend.points[k].reading
+
+  require b.trend.points[k - 1].reading == from and is_good_for_both(a, b, from)
+
+  claim to.time <= end.time
+
+  if end.time < to.time {
+    readings = a.trend.readings
+    line_has_one_quality(b.trend, k, end)
+    drops_no_required(b, k)
+    prove every reading in readings {
+      if from.time < reading.time < to.time { a.trend.settings.tolerates(from, to, reading) }
+    } by {
+      prove is_good_for_both(a, b, reading)
+      prove b.trend.settings.tolerates(from, to, reading)
+      prove a.trend.settings.tolerance_for(reading) == b.trend.settings.tolerance_for(reading)
+    }
+
+    prove 0 < dropped(from, to, readings) < max(a.trend.settings.max_pending, 1)
+    prove not a.trend.settings.rules_out(from, to, readings)
+    prove is_longest(a.trend.settings, from, end, readings, a.required)
+    prove readings.has(to)
+  }
+}
+
+// The position among a trend's points of a reading that was kept, or else -1.
+spec fn place(trend: Trend, reading: Reading) -> Int {
+  trend.points.find_where(point => point.reading == reading) else -1
+}
+
+proof fn twin_keeps_reading(a: Gauge, b: Gauge, i: Int) {
+  decreases i
+  require are_twins(a, b) and 0 <= i < a.trend.points.size
+  require is_good_for_both(a, b, a.trend.points[i].reading)
+  claim any point in b.trend.points { point.reading == a.trend.points[i].reading }
+
+  if i > 0 {
+    (from, to) = (a.trend.points[i - 1].reading, a.trend.points[i].reading)
+    j = source(a.trend, i)
+    prove source(a.trend, i - 1) < j
+    before = a.trend.readings[j - 1]
+    if before.quality != to.quality {
+      prove b.trend.settings.is_event(b.trend.readings[j - 1], b.trend.readings[j])
+    } else {
+      if from.time < before.time { line_has_one_quality(a.trend, i, before) }
+      prove from.quality == to.quality
+      twin_keeps_reading(a, b, i - 1)
+      k = place(b.trend, from) + 1
+      prove 0 < k < b.trend.points.size and b.trend.points[k - 1].reading == from
+      goes_as_far(a, b, i, k)
+      goes_as_far(b, a, k, i)
+      prove b.trend.points[k].reading == to
+    }
+  }
+}
+
+// A point's join only depends on the reading before it.
+proof fn join_follows_reading(trend: Trend, i: Int, j: Int) {
+  require 0 <= i < trend.points.size and 0 <= j < trend.readings.size
+  require trend.points[i].reading == trend.readings[j]
+  claim trend.points[i].is_joined
+    == (j > 0
+      and not trend.readings[j].is_missing
+      and not trend.settings.is_break(trend.readings[j - 1], trend.readings[j]))
+
+  if i > 0 {
+    from = source(trend, i - 1)
+    prove is_span(trend, i, from, j)
+    if j > from + 1 {
+      prove every k in from..j + 1 {
+        are_alike(trend, trend.readings[from], trend.readings[k])
+      } by {
+        span_is_alike(trend, i, from, j, k)
+      }
+
+      prove every k in from + 1..j + 1 {
+        not trend.settings.is_break(trend.readings[k - 1], trend.readings[k])
+      } by {
+        span_has_no_event(trend, i, from, j, k)
+      }
+    }
+  }
+}
+
+proof fn twin_has_point(a: Gauge, b: Gauge, i: Int) {
+  require are_twins(a, b) and 0 <= i < a.trend.points.size
+  require is_good_for_both(a, b, a.trend.points[i].reading)
+  claim b.trend.points.has(a.trend.points[i])
+
+  twin_keeps_reading(a, b, i)
+  (j, k) = (source(a.trend, i), place(b.trend, a.trend.points[i].reading))
+  join_follows_reading(a.trend, i, j)
+  join_follows_reading(b.trend, k, j)
+  prove b.trend.points[k] == a.trend.points[i]
+}
