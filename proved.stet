@@ -57,7 +57,7 @@ pub proof fn counts_add_up(history: History, query: Query, middle: Int) {
 // A gauge's points are never refused.
 pub proof fn kept_points_are_sound(trend: Trend) { claim is_sound(trend.points) }
 
-// Each reading that has a level is read back within its tolerance.
+// Each reading that has a level is read back within its tolerance, which for a bad one is no limit.
 pub proof fn readings_come_back(trend: Trend, history: History, reading: Reading) {
   require history.points == trend.points and trend.readings.has(reading) and not reading.is_missing
   claim history.level_at(reading.time) is some(level)
@@ -164,4 +164,19 @@ pub proof fn bad_flags_change_no_other_point(wary: Gauge, plain: Gauge, point: P
 
   if wary.trend.points.find(point) is some(i) { twin_has_point(wary, plain, i) }
   if plain.trend.points.find(point) is some(i) { twin_has_point(plain, wary, i) }
+}
+
+// Nothing but `max_pending` stores a bad reading that isn't required. So a bad stretch has no other
+// points than its first and last, those of crossings and pump switches, and those of flushes.
+pub proof fn bad_readings_are_dropped(gauge: Gauge, i: Int) {
+  require is_flushed(gauge) and 0 < i < gauge.trend.points.size - 1
+
+  spec (from, end) = (gauge.trend.points[i - 1].reading, gauge.trend.points[i].reading)
+
+  require (end.quality & gauge.trend.settings.bad_flags) != 0 and not gauge.required.has(end)
+
+  claim gauge.trend.readings.count(reading => from.time < reading.time <= end.time)
+    == max(gauge.trend.settings.max_pending, 1)
+
+  bad_line_is_full(gauge, i)
 }

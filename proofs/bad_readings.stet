@@ -135,3 +135,47 @@ proof fn twin_has_point(a: Gauge, b: Gauge, i: Int) {
   join_follows_reading(b.trend, k, j)
   prove b.trend.points[k] == a.trend.points[i]
 }
+
+// A line to the reading after its end would only drop bad ones, so it has to drop too many.
+proof fn bad_line_is_full(gauge: Gauge, i: Int) {
+  require is_flushed(gauge) and 0 < i < gauge.trend.points.size - 1
+
+  spec (from, end) = (gauge.trend.points[i - 1].reading, gauge.trend.points[i].reading)
+
+  require gauge.trend.settings.is_bad(end) and not gauge.required.has(end)
+
+  claim gauge.trend.readings.count(reading => from.time < reading.time <= end.time)
+    == max(gauge.trend.settings.max_pending, 1)
+
+  (settings, readings) = (gauge.trend.settings, gauge.trend.readings)
+  j = source(gauge.trend, i)
+  prove j < source(gauge.trend, i + 1)
+  next = readings[j + 1]
+  prove every reading in readings { (reading.time < next.time) == (reading.time <= end.time) }
+  prove every reading in readings {
+    if from.time < reading.time < end.time { settings.is_bad(reading) }
+  } by {
+    line_has_one_quality(gauge.trend, i, reading)
+  }
+
+  prove not settings.misses(from, next, readings)
+  drops_no_required(gauge, i)
+  prove every reading in gauge.required { readings.has(reading) }
+  prove every reading in gauge.required { not (from.time < reading.time < next.time) }
+  prove is_longest(settings, from, end, readings, gauge.required)
+  prove settings.rules_out(from, next, readings)
+  count_differs_at(
+    readings,
+    j,
+    reading => from.time < reading.time < next.time,
+    reading => from.time < reading.time < end.time,
+  )
+
+  count_same(
+    readings,
+    reading => from.time < reading.time < next.time,
+    reading => from.time < reading.time <= end.time,
+  )
+
+  prove dropped(from, end, readings) < max(settings.max_pending, 1)
+}
