@@ -68,20 +68,6 @@ pub proof fn stay_within_limit(
   require points.is_empty() or readings.last() == points[points.size - 1].reading
   require later.last() == point.reading and later.size <= max(settings.max_pending, 1)
   claim are_within_limit(settings, points + [point], readings + later)
-
-  prove every i in 1..points.size {
-    dropped(points[i - 1].reading, points[i].reading, readings + later)
-      == dropped(points[i - 1].reading, points[i].reading, readings)
-  } by {
-    prove every reading in later { points[i].reading.time < reading.time }
-    prove dropped(points[i - 1].reading, points[i].reading, later) == 0
-  }
-
-  if points.last() is some(last) {
-    prove dropped(last.reading, point.reading, readings) == 0
-    prove dropped(last.reading, point.reading, later) < later.size
-    prove dropped(last.reading, point.reading, readings + later) < later.size
-  }
 }
 
 // Later readings allow no longer line, and nor does having to keep more.

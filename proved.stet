@@ -49,8 +49,6 @@ pub proof fn counts_add_up(history: History, query: Query, middle: Int) {
     starts(history.points, pump, query.start, query.end)
       == starts(history.points, pump, query.start, middle)
         + starts(history.points, pump, middle, query.end)
-  } by {
-    starts_add_up(history.points, pump, query.start, middle, query.end)
   }
 }
 

@@ -132,6 +132,8 @@ fn Gauge.keep(edit self, reading: Reading) -> List<Point> {
   spec before = @pushed()
   proof stay_longest(@trend.settings, @trend.points, before, @required, [reading], [reading])
   @required = proof_only(@required + [reading])
+
+  // The new reading is required, so the line to it can't go further.
   proof if @run.last() is some(previous) {
     required_end_is_longest(@trend.settings, previous, reading, before + [reading], @required)
   }

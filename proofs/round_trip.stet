@@ -36,8 +36,6 @@ proof fn outage_is_not_drawn(trend: Trend, j: Int, time: Int) {
     prove trend.points[i].reading.time <= trend.readings[j].time
     if i + 1 < trend.points.size {
       prove trend.readings.has(trend.points[i + 1].reading)
-      prove j + 1 < trend.readings.size
-        and trend.readings[j + 1].time <= trend.points[i + 1].reading.time
       prove not trend.points[i + 1].is_joined
     }
   }
