@@ -1,6 +1,6 @@
 # Water Level Trend Thinner
 
-A library for C that reduces a stream of water levels to the few readings that are needed to redraw it within a tolerance. The tolerance is tighter near warning levels. Crossings of those levels, pump switches, outages and changes of quality are always kept. It also reads levels and reports back from the kept points.
+A library for C that reduces a stream of water levels to the few readings that are needed to redraw it within a tolerance. The tolerance is tighter near warning levels. Crossings of those levels, pump switches, outages and changes of quality are always kept. No tolerance applies to readings that are flagged as bad, so a faulty sensor's jumps aren't followed. It also reads levels and reports back from the kept points.
 
 For each gauge it narrows the range of slopes that could represent the pending readings. When none remains, it keeps the furthest reading that a line can reach within tolerance, and starts again from there.
 
@@ -12,7 +12,7 @@ cc -O2 -iquote dist/c hosts/c/daemon.c dist/c/libthinner.a -o dist/daemon
 dist/daemon < hosts/c/sample.txt
 ```
 
-[hosts/c/daemon.c](hosts/c/daemon.c) is a small caller with two gauges. It reads lines of `GAUGE TIME LEVEL QUALITY PUMPS`, and prints those that are kept. Each ends in `line` if it's joined to the gauge's point before, or else in `move`. It reports bad or damaged lines and goes on, but stops if it can't store a point.
+[hosts/c/daemon.c](hosts/c/daemon.c) is a small caller with two gauges, which both count quality flag 1 as bad. It reads lines of `GAUGE TIME LEVEL QUALITY PUMPS`, and prints those that are kept. Each ends in `line` if it's joined to the gauge's point before, or else in `move`. It reports bad or damaged lines and goes on, but stops if it can't store a point.
 
 Its times are seconds since the start of 1970, UTC. It refuses a reading that's more than 60 seconds ahead of the system clock, so keep that clock right. A wrong time that isn't that far ahead is still believed, and its gauge then refuses the true readings up to that time. That's at most a minute of live readings, but may be all the rest of an old file. No time is refused for its age.
 
@@ -71,6 +71,9 @@ Times and levels are whole numbers, in units of your choice. A reading also has 
 | `warnings` | Each has a `level`, and a `tolerance` for readings within its `margin`. The smallest tolerance that applies counts |
 | `max_gap` | A longer time between two readings is an outage. If it's left at 0, no lines are drawn |
 | `max_pending` | A point is kept as soon as this many readings wait, at 24 bytes each. If it's left at 0, every reading is kept |
+| `bad_flags` | A reading is bad if its `quality` has any of these flags. If it's left at 0, no reading is bad |
+
+No tolerance applies to a bad reading, even near a warning level, and it doesn't count toward the largest error. Of a stretch of bad readings with the same quality, the first and the last are kept, joined by a line. An outage ends a stretch, and a flush or `max_pending` still keeps a point in it. So do a pump switch and a warning level crossing, on both sides, so **a faulty sensor's jumps across a warning level are still stored.** The other readings give the same points whatever `bad_flags` is.
 
 Check each time against your own clock before you push it, as the daemon does, since one that's far in the future makes the gauge refuse the true readings after it.
 
@@ -100,6 +103,8 @@ schie from 15 to 30
 [hosts/c/reporter.c](hosts/c/reporter.c) is a second small caller, which reads the daemon's stored lines. Its arguments are `GAUGE START END LENGTH BAD_FLAGS`, and then any levels to watch. It reports on periods of `LENGTH` seconds (86400 for days) from `START`, and cuts the last one off at `END`. A pump with no time and no starts is left out. It passes over `#` lines and other gauges' points. Given a damaged or malformed line, or a refused point, it names the line, prints no report, and exits with 1. Wrong arguments make it exit with 2.
 
 After a failed write or a power cut, remove any unfinished last line before the daemon appends to the same file. If that line stops in a gauge's name or in a comment, the next point runs into it and is passed over, and the reporter may then draw a line across the outage.
+
+**A level that's read back in a bad stretch may be far from the readings,** so a report should count at least the gauge's bad flags as bad. The points don't say which those were. For the sample daemon's, give the reporter a `BAD_FLAGS` that includes 1.
 
 **Lowest, highest and mean describe the redrawn trend,** and not the readings, so a peak that was within tolerance may not show. **Pump time in an outage isn't counted,** even if the pump ran on both sides of it. The times above and below one of the gauge's own warning levels are just what keeping every reading would give. For another level, they too describe the redrawn trend.
 
@@ -163,18 +168,20 @@ A question takes a binary search, and a report also takes a step for each point 
 ## What's proved
 
 For any settings, and any sequence of pushes and flushes:
-- Each line passes within the applicable tolerance of every reading along it, and a reading that has a level is only dropped where a line is drawn.
+- Each line passes within the applicable tolerance of every reading along it that isn't bad, and a reading that has a level is only dropped where a line is drawn.
 - No line touches a missing reading, or bridges a silence longer than `max_gap` or a change of quality. Everywhere else, neighboring points are joined.
-- The readings on both sides of a crossing, a pump switch, a change of quality, or the start or end of an outage are kept. They've been returned by the time that the second has been pushed.
-- Each line goes as far as it may. A line to any later reading, even one that's pushed afterward, would pass too far from a reading, drop `max_pending` or more of them, or drop one that has to be kept. Those are the two sides of each event above, and the latest reading at each flush. The longest line each time doesn't always give the fewest points overall.
+- The readings on both sides of a crossing, a pump switch, a change of quality, or the start or end of an outage are kept, even if they're bad. They've been returned by the time that the second has been pushed.
+- Each line goes as far as it may. A line to any later reading, even one that's pushed afterward, would pass too far from a reading that isn't bad, drop `max_pending` or more of them, or drop one that has to be kept. Those are the two sides of each event above, and the latest reading at each flush. No line does any of those things, but one may always go to the next reading. The longest line each time doesn't always give the fewest points overall.
+- Once a gauge is flushed, the readings that aren't bad have given exactly the points and joins that the same calls would give with no bad flags.
+- A bad reading is only kept if it's the gauge's first, on either side of one of those events or the latest at a flush, or if `max_pending` readings have come since the point before.
 - The points are readings that were pushed, each given once, in order of time. After a flush they run from the first reading to the last.
-- The reported error is the largest vertical distance between a line and a reading along it, rounded up to a thousandth of a unit.
+- The reported error is the largest vertical distance between a line and a reading along it that isn't bad, rounded up to a thousandth of a unit.
 - A reading is refused exactly when it isn't later than the last accepted one. The refusal's `latest` is that one's time, and nothing changes.
 - A gauge keeps the settings that it was made with. The released header lists this as proved under `push` and under `flush`. It lists the same rule for `every method` as not proved, though `stet prove` does prove it of each method.
-- Readings only wait while some slope from the last point is within tolerance of them all. Between calls, no more than `max_pending` wait.
+- Readings only wait while some slope from the last point is within tolerance of all those that aren't bad. Between calls, no more than `max_pending` wait.
 - Every push and flush ends, and no call panics.
 
-The rules are the claims in [trend.stet](trend.stet), [settings.stet](settings.stet) and [thinner.stet](thinner.stet), which ties them to the calls. [longest.stet](longest.stet) defines how far a line may go.
+The rules are the claims in [trend.stet](trend.stet), [settings.stet](settings.stet) and [thinner.stet](thinner.stet), which ties them to the calls. [longest.stet](longest.stet) defines how far a line may go, and [proved.stet](proved.stet) has the two rules about bad readings.
 
 For any points that are read back, and any question:
 - A list is refused exactly when it has a wrong point, and with the position of the first. A period is refused exactly when it ends before it starts.
@@ -184,7 +191,7 @@ For any points that are read back, and any question:
 - No call panics.
 
 For all the points of a flushed gauge:
-- They're never refused. Each reading that has a level is read back within its tolerance. No level is given at a missing reading, between it and its neighbors, or in a silence longer than `max_gap`.
+- They're never refused. Each reading that has a level and isn't bad is read back within its tolerance. No level is given at a missing reading, between it and its neighbors, or in a silence longer than `max_gap`.
 - Watching the gauge's own warning levels, a report has exactly the counts that keeping every reading would give.
 
 Those rules are the claims in [history.stet](history.stet) and [proved.stet](proved.stet). [redrawn.stet](redrawn.stet), [counts.stet](counts.stet) and [summary.stet](summary.stet) define their terms.
@@ -193,6 +200,7 @@ The proofs stop at the library's Stet source. They assume that memory lasts, and
 
 ## What's only tested
 
+- That a report which counts at least the gauge's bad flags as bad is the same as if the gauge had none. tests/bad_readings.tests compares the two.
 - The C interface and the callers. test/hosts.sh runs the daemon, and checks a year of readings from C. It also cuts the daemon's input, damages it and fails its output, at each byte in turn.
 - That a line from the future changes nothing that's stored. test/hosts.sh sets the daemon's clock, and puts such a line before each of the others.
 - That SIGTERM and SIGINT store just what ending the input would. test/hosts.sh signals the daemon at each byte of its input and of its output, and test/stop.sh stops the built program. Both need Linux.
