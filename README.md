@@ -167,18 +167,20 @@ A question takes a binary search, and a report also takes a step for each point 
 
 ## What's proved
 
-For any settings, and any sequence of pushes and flushes:
-- Each line passes within the applicable tolerance of every reading along it that isn't bad, and a reading that has a level is only dropped where a line is drawn.
+An *event* is a warning level crossing, a pump switch, a change of quality, or the start or end of an outage.
+
+For one gauge, with any settings and any sequence of pushes and flushes:
+- Each line passes within the applicable tolerance of every reading along it that isn't bad. A reading that has a level is only dropped where a line is drawn.
 - No line touches a missing reading, or bridges a silence longer than `max_gap` or a change of quality. Everywhere else, neighboring points are joined.
-- The readings on both sides of a crossing, a pump switch, a change of quality, or the start or end of an outage are kept, even if they're bad. They've been returned by the time that the second has been pushed.
-- Each line goes as far as it may. A line to any later reading, even one that's pushed afterward, would pass too far from a reading that isn't bad, drop `max_pending` or more of them, or drop one that has to be kept. Those are the two sides of each event above, and the latest reading at each flush. No line does any of those things, but one may always go to the next reading. The longest line each time doesn't always give the fewest points overall.
-- Once a gauge is flushed, the readings that aren't bad have given exactly the points and joins that the same calls would give with no bad flags.
-- A bad reading is only kept if it's the gauge's first, on either side of one of those events or the latest at a flush, or if `max_pending` readings have come since the point before.
+- The readings on both sides of an event are kept, even if they're bad. Both have been returned once the second is pushed. A flush keeps the latest reading.
+- Each line goes as far as the tolerances, events, flushes and `max_pending` allow, whatever is pushed later. That doesn't always give the fewest points overall.
+- After a flush, the readings that aren't bad have given exactly the points and joins that they would with no bad flags.
+- A bad reading is only kept as the gauge's first, beside an event, at a flush, or when `max_pending` readings have come since the point before.
 - The points are readings that were pushed, each given once, in order of time. After a flush they run from the first reading to the last.
 - The reported error is the largest vertical distance between a line and a reading along it that isn't bad, rounded up to a thousandth of a unit.
 - A reading is refused exactly when it isn't later than the last accepted one. The refusal's `latest` is that one's time, and nothing changes.
-- A gauge keeps the settings that it was made with. The released header lists this as proved under `push` and under `flush`. It lists the same rule for `every method` as not proved, though `stet prove` does prove it of each method.
-- Readings only wait while some slope from the last point is within tolerance of all those that aren't bad. Between calls, no more than `max_pending` wait.
+- A gauge keeps the settings that it was made with. The C header lists this as proved for `push` and `flush`, the only calls that change a gauge, so ignore its "not proved" for `every method`.
+- No more than `max_pending` readings wait between calls. They only wait while one straight line from the last point could be within tolerance of all those that aren't bad.
 - Every push and flush ends, and no call panics.
 
 The rules are the claims in [trend.stet](trend.stet), [settings.stet](settings.stet) and [thinner.stet](thinner.stet), which ties them to the calls. [longest.stet](longest.stet) defines how far a line may go, and [proved.stet](proved.stet) has the two rules about bad readings.
@@ -186,17 +188,23 @@ The rules are the claims in [trend.stet](trend.stet), [settings.stet](settings.s
 For any points that are read back, and any question:
 - A list is refused exactly when it has a wrong point, and with the position of the first. A period is refused exactly when it ends before it starts.
 - A level is given exactly where there's a line or a point that isn't missing. It's the exact level, rounded as above, with the right quality and pumps.
-- Each of a report's counts is what looking at every time in the period, or for starts every point, would give. So are the lowest and the highest level, and the mean is the exact one, rounded up or down.
+- A report's counts, lowest level and highest level are what looking at every time and point in the period would give. The mean is the exact one, rounded up or down.
 - Two adjoining periods' counts add up to those of the whole.
 - No call panics.
 
-For all the points of a flushed gauge:
+For all the points of one flushed gauge, read back:
 - They're never refused. Each reading that has a level and isn't bad is read back within its tolerance. No level is given at a missing reading, between it and its neighbors, or in a silence longer than `max_gap`.
 - Watching the gauge's own warning levels, a report has exactly the counts that keeping every reading would give.
 
 Those rules are the claims in [history.stet](history.stet) and [proved.stet](proved.stet). [redrawn.stet](redrawn.stet), [counts.stet](counts.stet) and [summary.stet](summary.stet) define their terms.
 
-The proofs stop at the library's Stet source. They assume that memory lasts, and that the daemon keeps the duties at the top of the header. A reading that still waits has no line yet, so the rules about lines and the reported error only cover it once a later point is returned. No rule rests on a check at run time.
+Where the proofs stop:
+- **A restart makes a new gauge,** which knows nothing of the points that are already stored. If its first point isn't later than the last of those, a list that has both is refused.
+- The rules about tolerance and error cover the readings that the library doesn't count as bad. That it only counts those with one of the `bad_flags` as bad is tested, and no claim says so.
+- A reading that still waits has no line yet, so the rules about lines and error only cover it once a later point is returned.
+- The proofs cover the library's Stet source, and no C. They assume that memory lasts, and that the caller keeps the duties at the top of the header.
+
+No rule rests on a check at run time.
 
 ## What's only tested
 
