@@ -43,3 +43,53 @@ diff - $out/summary.txt <<END
   seconds: 84800 good, 0 flagged, 1600 with no level
 line $(grep -n '^vliet 174400 ' $out/kept.txt | cut -d : -f 1)
 END
+
+# Draws readings of both gauges, with crossings, pump switches, outages and changes of quality.
+draw_readings() {
+  awk -v seed="$1" 'BEGIN {
+    srand(seed)
+    for (time = -20; time < 80; time += rand() < 0.05 ? 7 : 1) {
+      if (rand() < 0.05) quality = int(rand() * 3)
+      if (rand() < 0.05) pumps = int(rand() * 4)
+      level = rand() < 0.05 ? "-" : -325 + int(rand() * 30)
+      print rand() < 0.5 ? "schie" : "vliet", time, level, quality + 0, pumps + 0
+    }
+  }'
+}
+
+# Prints what's reported of each second that has a level. A pump's starts are left out, since they
+# depend on the point before, joined or not.
+each_second() {
+  $out/reporter "$1" -20 80 1 1 > $out/printed.txt 2> $out/errors.txt || echo "exit code $?"
+  awk '/ from / { time = $3; next } /seconds:/ { has_level = $6 == 0 }
+    has_level && !/ran 0 s/ { sub(/, starts.*/, ""); print time, $0 }' $out/printed.txt
+}
+
+# Whichever lines are lost, what's left is just the points that were kept, and the daemon's own
+# lines that still have both ends. Each other join is named, unless it's the gauge's first point.
+for seed in $(seq 200); do
+  echo "seed $seed"
+  draw_readings $seed | $out/daemon > $out/stored.txt
+  awk -v seed=$seed 'BEGIN { srand(-seed); share = rand() }
+    { print rand() < share ? "lost" : "kept", $0 }' $out/stored.txt > $out/fates.txt
+  sed -n 's/^kept //p' $out/fates.txt > $out/kept.txt
+
+  for gauge in schie vliet; do
+    each_second $gauge < $out/stored.txt > $out/whole.txt
+    diff /dev/null $out/errors.txt
+    awk -v gauge=$gauge '
+      $1 == "kept" { number++ }
+      $2 == gauge && $1 == "kept" {
+        is_left[$3] = 1
+        if ($7 == "line" && fate == "kept") for (t = time; t < $3; t++) is_left[t] = 1
+        else if ($7 == "line" && has_point) named = named "line " number "\n"
+        has_point = 1
+      }
+      $2 == gauge { fate = $1; time = $3 }
+      NR > FNR && $1 in is_left
+      END { printf "%s", named }' $out/fates.txt $out/whole.txt > $out/expected.txt
+
+    each_second $gauge < $out/kept.txt > $out/summary.txt
+    cut -d : -f 1 $out/errors.txt | cat $out/summary.txt - | diff $out/expected.txt -
+  done
+done
