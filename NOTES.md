@@ -27,6 +27,7 @@
 21. Given a damaged or malformed line, or a refused point, the sample reporter names the line, prints no report, and exits with 1.
 22. Whatever a gauge's `bad_flags` are, the readings that aren't bad give exactly the points and joins that they give with none.
 23. No tolerance applies to a bad reading. Of a stretch of them with the same quality, just the first and the last are kept, besides what rule 3, `max_pending` and the daemon's flushes require.
+24. Deleting lines from a sound file whose joins all have their times never makes the sample reporter draw a line that the daemon didn't.
 
 ## Other rules
 - Touching a warning level is a crossing. Below, on and above are three sides, and any move between them is kept. There's no dead band, so ripple there is kept too.
@@ -42,4 +43,5 @@
 - The mean is that of the exact line, and not of the rounded levels. It's exact whenever that's a whole number of thousandths.
 - The first point of a list is never a pump start, since it has no point before. The point before a period's first may lie outside the period.
 - The sample reporter names only the first wrong line. A damaged `#` line is wrong too, and so are a blank line and a malformed line of another gauge. Other gauges' points aren't checked for their order or joins.
+- The sample reporter names every point of its gauge that it takes as `move`, even outside the periods that were asked for. If it refuses the input, it names just the wrong line.
 - The sample reporter doesn't know the daemon's gauges, their bad flags or the form of its comments. A name that has no points gets reports without any level.

@@ -12,7 +12,7 @@ cc -O2 -iquote dist/c hosts/c/daemon.c dist/c/libthinner.a -o dist/daemon
 dist/daemon < hosts/c/sample.txt
 ```
 
-[hosts/c/daemon.c](hosts/c/daemon.c) is a small caller with two gauges, which both count quality flag 1 as bad. It reads lines of `GAUGE TIME LEVEL QUALITY PUMPS`, and prints those that are kept. Each ends in `line` if it's joined to the gauge's point before, or else in `move`. It reports bad or damaged lines and goes on, but stops if it can't store a point.
+[hosts/c/daemon.c](hosts/c/daemon.c) is a small caller with two gauges, which both count quality flag 1 as bad. It reads lines of `GAUGE TIME LEVEL QUALITY PUMPS`, and prints those that are kept. Each ends in `line T` if it's joined to the gauge's point before, whose time is T, or else in `move`. It reports bad or damaged lines and goes on, but stops if it can't store a point.
 
 Its times are seconds since the start of 1970, UTC. It refuses a reading that's more than 60 seconds ahead of the system clock, so keep that clock right. A wrong time that isn't that far ahead is still believed, and its gauge then refuses the true readings up to that time. That's at most a minute of live readings, but may be all the rest of an old file. No time is refused for its age.
 
@@ -102,7 +102,11 @@ schie from 15 to 30
 
 [hosts/c/reporter.c](hosts/c/reporter.c) is a second small caller, which reads the daemon's stored lines. Its arguments are `GAUGE START END LENGTH BAD_FLAGS`, and then any levels to watch. It reports on periods of `LENGTH` seconds (86400 for days) from `START`, and cuts the last one off at `END`. A pump with no time and no starts is left out. It passes over `#` lines and other gauges' points. Given a damaged or malformed line, or a refused point, it names the line, prints no report, and exits with 1. Wrong arguments make it exit with 2.
 
-After a failed write or a power cut, remove any unfinished last line before the daemon appends to the same file. If that line stops in a gauge's name or in a comment, the next point runs into it and is passed over, and the reporter may then draw a line across the outage.
+It only draws a `line T` if the gauge's point before it in the input has time T. Otherwise it takes the point as `move`, names its line on standard error, and still prints its reports and exits with 0. The gauge's first point is never named for this. So if you delete a damaged line or leave out a day's points, the time that they covered has no level. A pump's starts are still counted against whichever point comes before.
+
+**A bare `line`, as in old files, has no such guard.** It's drawn from whichever of the gauge's points comes before it, so after lost lines an outage can be reported as good time. If you delete points there, change that gauge's next `line` to `move`.
+
+After a failed write or a power cut, remove any unfinished last line before the daemon appends to the same file. If that line stops in a gauge's name or in a comment, the next point runs into it and is passed over.
 
 **A level that's read back in a bad stretch may be far from the readings,** so a report should count at least the gauge's bad flags as bad. The points don't say which those were. For the sample daemon's, give the reporter a `BAD_FLAGS` that includes 1.
 
@@ -214,6 +218,7 @@ No rule rests on a check at run time.
 - That SIGTERM and SIGINT store just what ending the input would. test/hosts.sh signals the daemon at each byte of its input and of its output, and test/stop.sh stops the built program. Both need Linux.
 - That gauges and lists of points leak no memory, and that a gauge doesn't grow with age. test/hosts.sh counts the library's blocks from C, and test/valgrind.sh runs that test and the daemon under valgrind, if it's installed.
 - The reporter, which test/reporter.sh runs on the daemon's output, on wrong lines and on a million points. test/valgrind.sh checks that it leaks nothing, and so that histories and reports don't.
+- That lost lines never make the reporter draw a line that the daemon didn't. test/lost_lines.sh deletes lines at random from 200 stored files, and checks each second's report.
 - What a question costs. test/hosts.sh requires a year's hourly reports from a million points within a second, and the tests report on the longest period that there is.
 - The commands and the C examples above, which test/readme.sh runs as they're written.
 

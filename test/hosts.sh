@@ -12,21 +12,21 @@ dist/daemon < hosts/c/sample.txt > dist/stored.txt
 diff - dist/stored.txt <<'END'
 schie 0 -340 0 0 move
 vliet 0 -420 0 0 move
-schie 9 -303 0 0 line
-schie 10 -299 0 0 line
-schie 13 -293 0 0 line
-schie 14 -293 0 1 line
-schie 17 -296 0 1 line
+schie 9 -303 0 0 line 0
+schie 10 -299 0 0 line 9
+schie 13 -293 0 0 line 10
+schie 14 -293 0 1 line 13
+schie 17 -296 0 1 line 14
 schie 18 - 0 1 move
 schie 21 - 0 1 move
 schie 22 -310 1 1 move
-vliet 4 -419 0 0 line
+vliet 4 -419 0 0 line 0
 vliet 23 -419 0 0 move
-schie 24 -313 1 1 line
+schie 24 -313 1 1 line 22
 schie 25 -314 0 1 move
-schie 27 -317 0 1 line
+schie 27 -317 0 1 line 25
 # schie: largest error 0.889 mm
-vliet 27 -423 0 0 line
+vliet 27 -423 0 0 line 23
 # vliet: largest error 4.000 mm
 END
 
@@ -42,8 +42,8 @@ for gauge in schie vliet; do
   grep -v '^#' dist/stored.txt > dist/points.txt
   diff - dist/points.txt <<END
 $gauge 0 -370 1 0 move
-$gauge 3600 -370 1 0 line
-$gauge 7199 -470 1 0 line
+$gauge 3600 -370 1 0 line 0
+$gauge 7199 -470 1 0 line 3600
 END
   grep -qxF "# $gauge: largest error 0.000 mm" dist/stored.txt
 
@@ -69,7 +69,7 @@ line 3: not a reading of a known gauge
 line 4: not a reading of a known gauge
 line 5: not a reading of a known gauge
 # schie: largest error 0.000 mm
-vliet 6 3 0 0 line
+vliet 6 3 0 0 line 5
 # vliet: largest error 0.000 mm
 END
 
@@ -96,8 +96,8 @@ schie 103 -295 0 0
 END
 diff - dist/stored.txt <<'END'
 schie 100 -310 0 0 move
-schie 102 -305 0 0 line
-schie 103 -295 0 0 line
+schie 102 -305 0 0 line 100
+schie 103 -295 0 0 line 102
 # schie: largest error 0.000 mm
 # vliet: largest error 0.000 mm
 END

@@ -18,6 +18,14 @@ report() {
 
 # The point after an outage is deleted.
 { seq 0 9; seq 1010 1019; } | sed 's/.*/vliet & -420 0 1/' | $out/daemon > $out/stored.txt
+diff - $out/stored.txt <<'END'
+vliet 0 -420 0 1 move
+vliet 9 -420 0 1 line 0
+vliet 1010 -420 0 1 move
+# schie: largest error 0.000 mm
+vliet 1019 -420 0 1 line 1010
+# vliet: largest error 0.000 mm
+END
 {
   report vliet 0 1020 1020 1 < $out/stored.txt
   sed 3d $out/stored.txt | report vliet 0 1020 1020 1
@@ -32,6 +40,27 @@ line 4
   seconds: 1 good, 0 flagged, 1019 with no level
   pump 0: ran 1 s, starts 0
 END
+
+# An old file's joins have no times, and are still drawn.
+sed 's/line .*/line/' $out/stored.txt | report vliet 0 1020 1020 1 > $out/summary.txt
+diff - $out/summary.txt <<'END'
+  seconds: 20 good, 0 flagged, 1000 with no level
+  pump 0: ran 20 s, starts 0
+END
+
+# A malformed join isn't taken for a lost line. Only it is named, even after one that was lost.
+for join in 'line x' 'move 0'; do
+  sed "2s/line 0/$join/" $out/stored.txt | report vliet 0 1020 1020 1 > $out/summary.txt
+  printf 'exit code 1\nline 2\n' | diff - $out/summary.txt
+  sed "1d; 3d; \$s/.*/vliet 1020 -420 0 1 $join/" $out/stored.txt \
+    | report vliet 0 1020 1020 1 > $out/summary.txt
+  printf 'exit code 1\nline 4\n' | diff - $out/summary.txt
+done
+
+# The widest start is stored whole, and read back.
+printf 'vliet %s -420 0 0\n' -9223372036854775808 -9223372036854775806 | $out/daemon \
+  | report vliet -9223372036854775808 -9223372036854775805 3 1 > $out/summary.txt
+echo '  seconds: 3 good, 0 flagged, 0 with no level' | diff - $out/summary.txt
 
 # The second of three days is left out, which had an outage.
 { seq 0 99999; seq 160000 259199; } | sed 's/.*/vliet & -420 0 0/' | $out/daemon \

@@ -119,6 +119,8 @@ expect_line_3() {
 
 expect_line_3 'not later' 'schie 4 -400 0 0 move\n'
 expect_line_3 'not later' 'schie 6 -400 1 0 line\n'
+expect_line_3 'not later' 'schie 6 -400 1 0 line 5\n'
+expect_line_3 'not later' 'schie 4 -400 0 0 line 3\n'
 expect_line_3 'not later' 'schie 5 -400 0 0 move\nnonsense\n'
 for damaged in 'schie 9 -40' 'schie 9 -400 0 0 line' 'vliet 9 -400 0 0 line' '# schie: largest' \
   'schie 9 -400 0 0 line\000\n' '# schie\000\000schie 9 -400 0 0 move\n'; do
@@ -126,7 +128,8 @@ for damaged in 'schie 9 -40' 'schie 9 -400 0 0 line' 'vliet 9 -400 0 0 line' '# 
 done
 for malformed in '' 'schie 9 -400 0 0' 'schie 9 -400 0 0 lin' 'schie 9 -400 0 0 line line' \
   'schie 9 2147483648 0 0 line' 'schie 9 -400 -1 0 move' 'schie 9223372036854775808 0 0 0 move' \
-  'vliet 9 -4x0 0 0 line' 'schie 9 -40schie 12 -400 0 0 move'; do
+  'vliet 9 -4x0 0 0 line' 'schie 9 -40schie 12 -400 0 0 move' 'schie 9 -400 0 0 line 5 5' \
+  'schie 9 -400 0 0 line 9223372036854775808' 'vliet 9 -400 0 0 move 1'; do
   expect_line_3 'not a point' "$malformed\nschie 4 -400 0 0 move\n"
 done
 

@@ -50,7 +50,7 @@ for signal in TERM INT; do
   diff - $out/stored.txt <<'END'
 vliet 0 -420 0 0 move
 # schie: largest error 0.000 mm
-vliet 2999 -391 0 0 line
+vliet 2999 -391 0 0 line 0
 # vliet: largest error 0.958 mm
 END
 
@@ -73,7 +73,7 @@ END
   diff - $out/stored.txt <<'END'
 vliet 0 -420 0 12 move
 # schie: largest error 0.000 mm
-vliet 1 -420 0 12 line
+vliet 1 -420 0 12 line 0
 # vliet: largest error 0.000 mm
 END
 

@@ -27,6 +27,7 @@ printf 'schie 5 1 0 0\nschie 5 2 0 0\nnonsense\nschie 6 1 0 0\n' | check daemon 
 test "$status" = 1
 
 $out/daemon < hosts/c/sample.txt | check reporter schie 0 30 7 1 -300 -550
+$out/daemon < hosts/c/sample.txt | sed 3d | check reporter schie 0 30 7 1 -300 -550
 
 # So does the reporter, after a refused point or a malformed line.
 for wrong in 'schie 5 2 0 0 line' nonsense; do

@@ -32,6 +32,8 @@ typedef struct {
   const char *name;
   thinner_Settings settings;
   thinner_Gauge gauge;
+  // The time of its latest stored point.
+  int64_t stored_time;
 } Station;
 
 static Station stations[] = {
@@ -122,13 +124,17 @@ __attribute__((format(printf, 1, 2))) static void store_text(const char *format,
 }
 
 // Stores the points, and frees their list.
-static void store(const Station *station, thinner_PointList points) {
+static void store(Station *station, thinner_PointList points) {
   for (size_t i = 0; i < points.size; i++) {
-    const thinner_Reading *reading = &points.data[i].reading;
+    const thinner_Point *point = &points.data[i];
+    const thinner_Reading *reading = &point->reading;
     char level[12] = "-";
     if (!reading->is_missing) snprintf(level, sizeof level, "%" PRId32, reading->level);
+    char join[32] = "move";
+    if (point->is_joined) snprintf(join, sizeof join, "line %" PRId64, station->stored_time);
     store_text("%s %" PRId64 " %s %" PRIu32 " %" PRIu32 " %s\n", station->name, reading->time,
-               level, reading->quality, reading->pumps, points.data[i].is_joined ? "line" : "move");
+               level, reading->quality, reading->pumps, join);
+    station->stored_time = reading->time;
   }
   thinner_drop_PointList(&points);
 }

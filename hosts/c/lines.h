@@ -1,6 +1,8 @@
 // Reads the words that the daemon's input and its stored points both begin with:
 //
 //     GAUGE TIME LEVEL QUALITY PUMPS
+//
+// A point then has "move", or "line" and the time of the point that it's joined to.
 
 #pragma once
 
@@ -38,4 +40,24 @@ static bool parse_reading(const char **words, thinner_Reading *reading) {
   *reading = (thinner_Reading){
     .time = time, .level = level, .quality = quality, .pumps = pumps, .is_missing = is_missing};
   return true;
+}
+
+typedef struct {
+  const char *gauge;
+  thinner_Point point;
+  // A "line" in an old file doesn't say where it starts.
+  bool has_start;
+  int64_t start;
+} StoredPoint;
+
+// Returns false if the line isn't a point. The gauge's name is left in the line, which it cuts up.
+static inline bool parse_point(char *line, StoredPoint *stored) {
+  const char *words[8];
+  split_words(line, words, 8);
+  *stored = (StoredPoint){.gauge = words[0], .has_start = words[6] != NULL};
+  if (!parse_reading(words, &stored->point.reading) || !words[5] || words[7]) return false;
+
+  stored->point.is_joined = strcmp(words[5], "line") == 0;
+  if (!stored->point.is_joined) return strcmp(words[5], "move") == 0 && !stored->has_start;
+  return !stored->has_start || parse_number(words[6], INT64_MIN, INT64_MAX, &stored->start);
 }

@@ -52,21 +52,40 @@ static bool parse_arguments(int count, char **arguments, Request *request) {
   return true;
 }
 
-// One gauge's points, and the number of the line that each came from.
+typedef struct {
+  size_t line_number;
+  // Its line starts at some other point than the one before it in the input, so it isn't drawn.
+  bool has_lost_start;
+} Origin;
+
+// One gauge's points, and where each came from.
 typedef struct {
   thinner_Point *points;
-  size_t *line_numbers;
+  Origin *origins;
   size_t size, capacity;
 } Extract;
 
-static void add_point(Extract *extract, thinner_Point point, size_t line_number) {
+static void add_point(Extract *extract, const StoredPoint *stored, size_t line_number) {
+  bool has_lost_start = stored->has_start && extract->size > 0 &&
+                        stored->start != extract->points[extract->size - 1].reading.time;
+  thinner_Point point = stored->point;
+  if (has_lost_start) point.is_joined = false;
+
   if (extract->size == extract->capacity) {
     extract->capacity = 2 * extract->capacity + 1;
     extract->points = resize(extract->points, extract->capacity, sizeof point);
-    extract->line_numbers = resize(extract->line_numbers, extract->capacity, sizeof line_number);
+    extract->origins = resize(extract->origins, extract->capacity, sizeof(Origin));
   }
   extract->points[extract->size] = point;
-  extract->line_numbers[extract->size++] = line_number;
+  extract->origins[extract->size++] = (Origin){line_number, has_lost_start};
+}
+
+static void name_lost_starts(const Extract *extract) {
+  for (size_t i = 0; i < extract->size; i++) {
+    if (!extract->origins[i].has_lost_start) continue;
+    fprintf(stderr, "line %zu: taken as a move, since its start isn't the gauge's point before\n",
+            extract->origins[i].line_number);
+  }
 }
 
 // Returns why the line was refused, or NULL if it wasn't.
@@ -75,14 +94,9 @@ static const char *take_line(char *line, size_t number, const char *gauge, Extra
   if (!strchr(line, '\n')) return "cut short, or holds a zero byte";
   if (line[0] == '#') return NULL;
 
-  const char *words[7];
-  split_words(line, words, 7);
-  thinner_Point point;
-  if (!parse_reading(words, &point.reading) || !words[5] || words[6]) return "not a point";
-  point.is_joined = strcmp(words[5], "line") == 0;
-  if (!point.is_joined && strcmp(words[5], "move") != 0) return "not a point";
-
-  if (strcmp(words[0], gauge) == 0) add_point(extract, point, number);
+  StoredPoint stored;
+  if (!parse_point(line, &stored)) return "not a point";
+  if (strcmp(stored.gauge, gauge) == 0) add_point(extract, &stored, number);
   return NULL;
 }
 
@@ -106,14 +120,15 @@ static bool read_history(const char *gauge, thinner_History *history) {
     thinner_History_open((thinner_PointSlice){.data = extract.points, .size = extract.size});
   if (opened.kind != thinner_HistoryOrWrongPoint_ok) {
     refusal = "not later than the gauge's point before, or wrongly joined to it";
-    number = extract.line_numbers[opened.failed.position];
+    number = extract.origins[opened.failed.position].line_number;
   } else if (refusal) {
     thinner_drop_History(&opened.ok);
   } else {
     *history = opened.ok;
+    name_lost_starts(&extract);
   }
   free(extract.points);
-  free(extract.line_numbers);
+  free(extract.origins);
 
   if (refusal) fprintf(stderr, "line %zu: %s\n", number, refusal);
   return !refusal;
