@@ -89,3 +89,80 @@ END
 readings 0 9 | run 1 $out/no_folder/stored.txt
 grep -q 'no_folder/stored.txt' $out/errors.txt
 test ! -e $out/no_folder
+
+# Takes a seed and the earliest time. Draws readings of both gauges, whose times may go back.
+draw_readings() {
+  awk -v seed="$1" -v time="$2" 'BEGIN {
+    srand(seed)
+    for (count = int(rand() * 30); count > 0; count--) {
+      time += int(rand() * 8) - 2
+      print rand() < 0.5 ? "schie" : "vliet", time, rand() < 0.1 ? "-" : -int(rand() * 400), 0, 0
+    }
+  }'
+}
+
+point='^(schie|vliet) -?[0-9]+ (-|-?[0-9]+) [0-9]+ [0-9]+ (move|line|line |line -?[0-9]+)$'
+
+# Fails unless each gauge's points in the file are in order.
+check_order() {
+  grep -E "$point" $file | awk '$1 in latest && $2 <= latest[$1] { print "out of order:", $0; exit 1 }
+    { latest[$1] = $2 }'
+}
+
+# Runs the daemon on the file and input.txt. The file has to keep what it had, and gain what a first
+# run would store of just the readings that are later than all of their gauge's points.
+check_restart() {
+  awk 1 $file > $out/expected.txt
+  grep -E "$point" $file | cat - $out/input.txt | awk '
+    NF > 5 && (!($1 in latest) || $2 > latest[$1]) { latest[$1] = $2 }
+    NF == 5 { print ($1 in latest && $2 <= latest[$1]) ? "too early" : $0 }' > $out/later.txt
+  expected_status=0
+  $out/daemon < $out/later.txt >> $out/expected.txt 2> $out/refusals.txt || expected_status=$?
+
+  run $expected_status $file < $out/input.txt
+  diff $out/expected.txt $file
+  sed 's/:.*/: not later than the reading before/' $out/refusals.txt | diff - $out/errors.txt
+}
+
+# Runs follow each other with times that overlap, and some are cut off as by a power cut.
+for seed in $(seq 200); do
+  echo "seed $seed"
+  if [ $((seed % 5)) = 1 ]; then : > $file; fi
+  draw_readings $seed $(((seed - 1) % 5 * 20 - 40)) > $out/input.txt
+  check_restart
+  check_order
+  truncate -s -$((seed % 2 * seed)) $file
+done
+
+# The file stops at each byte in turn. Its points aren't in order, as after an unguarded restart.
+cat > $out/old.txt <<'END'
+vliet -12 -420 0 0 move
+schie 11 -400 0 0 move
+vliet 14 - 0 0 move
+# vliet: largest error 0.000 mm
+schie 15 -400 0 0 line 11
+schie 13 -400 0 0 move
+vliet 12 -420 0 0 move
+END
+seq -13 16 | awk '{ print "schie", $1, -400, 0, 0; print "vliet", $1, -420, 0, 0 }' > $out/input.txt
+for size in $(seq 0 "$(wc -c < $out/old.txt)"); do
+  echo "size $size"
+  head -c "$size" $out/old.txt > $file
+  check_restart
+done
+
+# Daemons start at the same moment, with the same times, and reach the file by different names.
+# Each that's let in stores its points whole, and the others store nothing.
+ln -s stored.txt $out/link.txt
+seq 0 499 | awk '{ print "vliet", $1, -420, 0, $1 % 2 }' > $out/input.txt
+$out/daemon < $out/input.txt | grep -v '^#' > $out/expected.txt
+for round in $(seq 30); do
+  echo "round $round"
+  rm $file $out/errors.txt
+  for name in stored link stored link ./stored ./link; do
+    $out/daemon $out/$name.txt < $out/input.txt 2>> $out/errors.txt &
+  done
+  wait
+  grep -v '^#' $file | diff $out/expected.txt -
+  test $(($(grep -c '^# vliet' $file) + $(grep -c 'in use' $out/errors.txt))) = 6
+done
