@@ -28,6 +28,7 @@
 22. Whatever a gauge's `bad_flags` are, the readings that aren't bad give exactly the points and joins that they give with none.
 23. No tolerance applies to a bad reading. Of a stretch of them with the same quality, just the first and the last are kept, besides what rule 3, `max_pending` and the daemon's flushes require.
 24. Deleting lines from a sound file whose joins all have their times never makes the sample reporter draw a line that the daemon didn't.
+25. No restart of the sample daemon, and no second one, puts a gauge's points out of order in the file that they're given. They remove nothing from it.
 
 ## Other rules
 - Touching a warning level is a crossing. Below, on and above are three sides, and any move between them is kept. There's no dead band, so ripple there is kept too.
@@ -37,9 +38,11 @@
 - Of a run of missing readings, the first and the last are kept, and one every `max_pending`. So is a pump switch among them, so the daemon should repeat the last known `pumps` if a poll fails.
 - A silence is only noticed at the next push, since the library has no clock. Until then the readings before it stay pending, unless the daemon flushes.
 - Flagged readings that aren't bad count toward the reported error, which covers the gauge's whole life and is never reset.
-- After the daemon's clock is set back, readings are refused until it catches up. To go on at once, flush the gauge and make a new one, whose reported error starts again from 0.
+- After the daemon's clock is set back, readings are refused until it catches up. To go on at once, flush the gauge and make a new one, whose reported error starts again from 0. Store its points apart from the old ones: the sample daemon needs a new file.
 - A new gauge's first point is never joined to an earlier one.
 - The sample daemon gives one reason for refusing a line, the first that applies: damaged, malformed or of no known gauge, too far in the future, or not later than the reading before.
+- The sample daemon's file has to be a regular one, since a pipe or a device can't be read back. It's held by `flock`, under any of its names, which keeps out no program that doesn't ask for that lock. More than one argument makes the daemon exit with 2.
+- In that file, a point is a line that the reporter would read as one, even if it's out of order or wrongly joined. A line with a zero byte isn't.
 - The mean is that of the exact line, and not of the rounded levels. It's exact whenever that's a whole number of thousandths.
 - The first point of a list is never a pump start, since it has no point before. The point before a period's first may lie outside the period.
 - The sample reporter names only the first wrong line. A damaged `#` line is wrong too, and so are a blank line and a malformed line of another gauge. Other gauges' points aren't checked for their order or joins.

@@ -14,7 +14,11 @@ dist/daemon < hosts/c/sample.txt
 
 [hosts/c/daemon.c](hosts/c/daemon.c) is a small caller with two gauges, which both count quality flag 1 as bad. It reads lines of `GAUGE TIME LEVEL QUALITY PUMPS`, and prints those that are kept. Each ends in `line T` if it's joined to the gauge's point before, whose time is T, or else in `move`. It reports bad or damaged lines and goes on, but stops if it can't store a point.
 
-Its times are seconds since the start of 1970, UTC. It refuses a reading that's more than 60 seconds ahead of the system clock, so keep that clock right. A wrong time that isn't that far ahead is still believed, and its gauge then refuses the true readings up to that time. That's at most a minute of live readings, but may be all the rest of an old file. No time is refused for its age.
+Given a file, as in `dist/daemon points.txt`, it creates that file or appends to it, in place of standard output. It refuses a reading that isn't later than all of its gauge's points there, so a restart keeps them in order. A run's first point is always a `move`. It removes nothing from the file: it first ends an unfinished last line with a newline, and then passes over any line that isn't a point. If it can't open or read the file, or another daemon was given it and still runs, it says so, changes nothing and exits with 1. So stop the old daemon before you start the new one.
+
+**With no argument, a restart is unguarded.** A daemon that's run as `dist/daemon >> points.txt` knows nothing of that file's points, or of other daemons. If it stores a point that isn't later than its gauge's last, the reporter refuses that gauge for every period. The guard also covers just the one file, and not earlier ones that you join to it for a report.
+
+Its times are seconds since the start of 1970, UTC. It refuses a reading that's more than 60 seconds ahead of the system clock, so keep that clock right. A wrong time that isn't that far ahead is still believed, and its gauge then refuses the true readings up to that time, even after a restart on the same file. That's at most a minute of live readings, but may be all the rest of an old file. No time is refused for its age.
 
 To stop it, end its input, or send it SIGTERM or SIGINT. A signal ends the input at what the daemon has read so far, which may be in mid-line. It then stores each gauge's pending trend and largest error, and exits with 0, or with 1 if it refused a line or couldn't read or store. It waits for slow storage, but not for more input, and a second signal changes nothing. Lines that were sent but not yet read don't count, so to keep those too, end the input instead.
 
@@ -106,7 +110,7 @@ It only draws a `line T` if the gauge's point before it in the input has time T.
 
 **A bare `line`, as in old files, has no such guard.** It's drawn from whichever of the gauge's points comes before it, so after lost lines an outage can be reported as good time. If you delete points there, change that gauge's next `line` to `move`.
 
-After a failed write or a power cut, remove any unfinished last line before the daemon appends to the same file. If that line stops in a gauge's name or in a comment, the next point runs into it and is passed over.
+A failed write or a power cut can leave an unfinished last line, which the daemon ends when it's next given that file. If the reporter then refuses that line, delete it while no daemon runs on the file. One that was cut just after `line` is read as a bare `line`. Before you append by `>>`, remove the unfinished line yourself, or the next point runs into it and is lost.
 
 **A level that's read back in a bad stretch may be far from the readings,** so a report should count at least the gauge's bad flags as bad. The points don't say which those were. For the sample daemon's, give the reporter a `BAD_FLAGS` that includes 1.
 
@@ -203,7 +207,7 @@ For all the points of one flushed gauge, read back:
 Those rules are the claims in [history.stet](history.stet) and [proved.stet](proved.stet). [redrawn.stet](redrawn.stet), [counts.stet](counts.stet) and [summary.stet](summary.stet) define their terms.
 
 Where the proofs stop:
-- **A restart makes a new gauge,** which knows nothing of the points that are already stored. If its first point isn't later than the last of those, a list that has both is refused.
+- **A restart makes a new gauge,** which knows nothing of the points that are already stored. If its first point isn't later than the last of those, a list that has both is refused. The sample daemon guards against that in a file that it's given, which is only tested.
 - The rules about tolerance and error cover the readings that the library doesn't count as bad. That it only counts those with one of the `bad_flags` as bad is tested, and no claim says so.
 - A reading that still waits has no line yet, so the rules about lines and error only cover it once a later point is returned.
 - The proofs cover the library's Stet source, and no C. They assume that memory lasts, and that the caller keeps the duties at the top of the header.
@@ -219,6 +223,7 @@ No rule rests on a check at run time.
 - That gauges and lists of points leak no memory, and that a gauge doesn't grow with age. test/hosts.sh counts the library's blocks from C, and test/valgrind.sh runs that test and the daemon under valgrind, if it's installed.
 - The reporter, which test/reporter.sh runs on the daemon's output, on wrong lines and on a million points. test/valgrind.sh checks that it leaks nothing, and so that histories and reports don't.
 - That lost lines never make the reporter draw a line that the daemon didn't. test/lost_lines.sh deletes lines at random from 200 stored files, and checks each second's report.
+- That no restart and no second daemon puts a file's points out of order. test/restart.sh tries 200 runs whose times overlap, a file that's cut at each byte, and daemons that start at once. test/hosts.sh fails the reading of the file at each byte.
 - What a question costs. test/hosts.sh requires a year's hourly reports from a million points within a second, and the tests report on the longest period that there is.
 - The commands and the C examples above, which test/readme.sh runs as they're written.
 

@@ -119,7 +119,20 @@ test "$status" = 1
 grep -q 'store all the points' dist/errors.txt
 
 compile daemon_test
-dist/daemon_test
+dist/daemon_test dist/restarted.txt
+grep -v '^#' dist/restarted.txt > dist/points.txt
+diff - dist/points.txt <<'END'
+schie 1799999998 -400 0 0 move
+schie 1799999999 -400 0 0 line 1799999998
+schie 1800000050 -400 0 0 move
+vliet 1800000000 -420 0 0 move
+schie 1800000051 -400 0 0 move
+END
+
+compile reporter
+for gauge in schie vliet; do
+  dist/reporter $gauge 1799999998 1800000052 60 1 < dist/restarted.txt > /dev/null
+done
 
 compile stop_test
 dist/stop_test

@@ -90,6 +90,45 @@ readings 0 9 | run 1 $out/no_folder/stored.txt
 grep -q 'no_folder/stored.txt' $out/errors.txt
 test ! -e $out/no_folder
 
+# What can't be read back is no place to store.
+for path in $out $out/input.fifo /dev/null; do
+  readings 0 9 | run 1 $path
+  grep -q "^$path: " $out/errors.txt
+done
+
+cp $file $out/expected.txt
+readings 200 209 | run 2 $file $file
+grep -q '^usage' $out/errors.txt
+diff $out/expected.txt $file
+
+# None of these lines is a point of vliet's, so even the earliest time is taken, but only once.
+printf '%b\n' 'vliet 9 0 0 0 move\0' 'vliet 9 0 0 0 move 5' 'vliet 9 0 0 0 line x' 'vliet 9 0 0 0' \
+  '# vliet 9 0 0 0 move' '' 'amstel 9 0 0 0 move' > $file
+echo 'vliet -9223372036854775808 0 0 0' | run 0 $file
+echo 'vliet -9223372036854775808 0 0 0' | run 1 $file
+
+# The file doesn't stand in for a standard stream that was left closed.
+rm $file
+readings 0 0 | $out/daemon $file >&-
+readings 0 1 | $out/daemon $file 2>&- || test $? = 1
+run 1 $file <&-
+echo "couldn't read all the readings, or store all the points" | diff - $out/errors.txt
+grep -v '^# .*: largest error' $file > $out/points.txt
+printf 'vliet %s -420 0 0 move\n' 0 1 | diff - $out/points.txt
+
+# A failed write stops the daemon, and the next run goes on from the part that was stored.
+readings 10 10 9999 | (ulimit -f 1 && run 1 $file)
+grep -q 'store all the points' $out/errors.txt
+readings 10 10 9999 | run 1 $file
+grep -x 'vliet [0-9]* -420 0 0 move' $file > $out/points.txt
+{ readings 0 1; readings 10 10 9999; } | sed 's/$/ move/' | diff - $out/points.txt
+
+# A restart on a million points.
+readings 0 10 9999990 | sed 's/$/ move/' > $file
+readings 9999990 9999991 | run 1 $file
+echo 'line 1: not later than the reading before' | diff - $out/errors.txt
+test "$(wc -l < $file)" = 1000003
+
 # Takes a seed and the earliest time. Draws readings of both gauges, whose times may go back.
 draw_readings() {
   awk -v seed="$1" -v time="$2" 'BEGIN {
@@ -105,7 +144,8 @@ point='^(schie|vliet) -?[0-9]+ (-|-?[0-9]+) [0-9]+ [0-9]+ (move|line|line |line 
 
 # Fails unless each gauge's points in the file are in order.
 check_order() {
-  grep -E "$point" $file | awk '$1 in latest && $2 <= latest[$1] { print "out of order:", $0; exit 1 }
+  grep -E "$point" $file | awk '
+    $1 in latest && $2 <= latest[$1] { print "out of order:", $0; exit 1 }
     { latest[$1] = $2 }'
 }
 

@@ -26,6 +26,9 @@ status=0
 printf 'schie 5 1 0 0\nschie 5 2 0 0\nnonsense\nschie 6 1 0 0\n' | check daemon || status=$?
 test "$status" = 1
 
+printf 'schie -1 1 0 0 move\n\nrubbish' > $out/stored.txt
+check daemon $out/stored.txt < hosts/c/sample.txt
+
 $out/daemon < hosts/c/sample.txt | check reporter schie 0 30 7 1 -300 -550
 $out/daemon < hosts/c/sample.txt | sed 3d | check reporter schie 0 30 7 1 -300 -550
 

@@ -2,8 +2,8 @@
 //
 //     GAUGE TIME LEVEL QUALITY PUMPS
 //
-// with "-" for a missing level, and it stores the kept points on standard output. SIGTERM and
-// SIGINT end its input.
+// with "-" for a missing level, and it stores the kept points in the file that it's given, or else
+// on standard output. SIGTERM and SIGINT end its input.
 
 #include "lines.h"
 #include "thinner.h"
@@ -16,8 +16,14 @@
 #include <stdio.h>
 #include <stdlib.h>
 #include <string.h>
+#include <sys/file.h>
+#include <sys/stat.h>
 #include <time.h>
 #include <unistd.h>
+
+static const char usage[] = "usage: daemon [FILE]\n";
+
+enum { exit_usage = 2 };
 
 // Levels are in millimeters above NAP, and times are in seconds since the start of 1970, UTC.
 static thinner_Warning schie_warnings[] = {
@@ -32,7 +38,8 @@ typedef struct {
   const char *name;
   thinner_Settings settings;
   thinner_Gauge gauge;
-  // The time of its latest stored point.
+  // The time of its latest stored point, which may be from an earlier run.
+  bool has_stored;
   int64_t stored_time;
 } Station;
 
@@ -49,6 +56,24 @@ static Station stations[] = {
 
 enum { station_count = sizeof stations / sizeof stations[0] };
 
+static Station *find_station(const char *name) {
+  for (int i = 0; i < station_count; i++) {
+    if (strcmp(name, stations[i].name) == 0) return &stations[i];
+  }
+  return NULL;
+}
+
+static bool is_after_stored(const Station *station, int64_t time) {
+  return !station->has_stored || time > station->stored_time;
+}
+
+static void note_stored(Station *station, int64_t time) {
+  if (is_after_stored(station, time)) station->stored_time = time;
+  station->has_stored = true;
+}
+
+static FILE *storage;
+
 static sigset_t stop_signals;
 static volatile sig_atomic_t is_stopping;
 // A descriptor that's always at its end.
@@ -64,13 +89,20 @@ static void end_input(int signal_number) {
   errno = saved_errno;
 }
 
+// Moves a descriptor, so that it doesn't stand in for a standard stream that was left closed.
+// Returns -1 if that fails, or if it's given -1.
+static int above_standard_streams(int descriptor) {
+  if (descriptor == -1) return -1;
+  int moved = fcntl(descriptor, F_DUPFD, STDERR_FILENO + 1);
+  close(descriptor);
+  return moved;
+}
+
 // Returns false if the system has no descriptors to spare.
 static bool handle_signals(void) {
   int ends[2];
   if (pipe(ends) == -1) return false;
-  // It mustn't stand in for a standard stream that was left closed.
-  ended_input = fcntl(ends[0], F_DUPFD, STDERR_FILENO + 1);
-  close(ends[0]);
+  ended_input = above_standard_streams(ends[0]);
   close(ends[1]);
   if (ended_input == -1) return false;
 
@@ -102,24 +134,20 @@ static Station *parse_line(char *line, thinner_Reading *reading) {
   const char *words[6];
   split_words(line, words, 6);
   if (!parse_reading(words, reading) || words[5]) return NULL;
-
-  for (int i = 0; i < station_count; i++) {
-    if (strcmp(words[0], stations[i].name) == 0) return &stations[i];
-  }
-  return NULL;
+  return find_station(words[0]);
 }
 
 // Nothing is stored after a failed write, since a later line would be drawn across the lost points.
 __attribute__((format(printf, 1, 2))) static void store_text(const char *format, ...) {
-  if (ferror(stdout)) return;
+  if (ferror(storage)) return;
 
   // A stop waits for the write, since not all storage restarts one that's interrupted.
   sigprocmask(SIG_BLOCK, &stop_signals, NULL);
   va_list arguments;
   va_start(arguments, format);
-  vprintf(format, arguments);
+  vfprintf(storage, format, arguments);
   va_end(arguments);
-  fflush(stdout);
+  fflush(storage);
   sigprocmask(SIG_UNBLOCK, &stop_signals, NULL);
 }
 
@@ -134,9 +162,52 @@ static void store(Station *station, thinner_PointList points) {
     if (point->is_joined) snprintf(join, sizeof join, "line %" PRId64, station->stored_time);
     store_text("%s %" PRId64 " %s %" PRIu32 " %" PRIu32 " %s\n", station->name, reading->time,
                level, reading->quality, reading->pumps, join);
-    station->stored_time = reading->time;
+    note_stored(station, reading->time);
   }
   thinner_drop_PointList(&points);
+}
+
+// Notes the points that storage already has, and ends an unfinished last line, which counts like
+// any other. Returns false, with nothing stored, if it can't read them all.
+static bool resume_storage(void) {
+  char *line = NULL;
+  size_t capacity = 0;
+  bool is_ended = true;
+  for (ssize_t size; !ferror(storage) && (size = getline(&line, &capacity, storage)) != -1;) {
+    is_ended = line[size - 1] == '\n';
+    StoredPoint stored;
+    if (memchr(line, '\0', size) || !parse_point(line, &stored)) continue;
+    Station *station = find_station(stored.gauge);
+    if (station) note_stored(station, stored.point.reading.time);
+  }
+  free(line);
+  if (ferror(storage) || !feof(storage)) return false;
+
+  if (!is_ended) store_text("\n");
+  return true;
+}
+
+// Makes the file this daemon's storage. Returns why it can't, or NULL if it did.
+static const char *open_storage(const char *path) {
+  int file = above_standard_streams(open(path, O_RDWR | O_CREAT | O_APPEND | O_NOCTTY, 0666));
+  if (file == -1) return strerror(errno);
+
+  struct stat facts;
+  const char *problem = NULL;
+  if (fstat(file, &facts) == 0 && !S_ISREG(facts.st_mode)) {
+    // A pipe or a device doesn't give back what was stored, and reading it may never end.
+    problem = "not a regular file";
+  } else if (flock(file, LOCK_EX | LOCK_NB) == -1) {
+    // The lock is taken before the points are read, and the system frees it however a daemon ends.
+    problem = errno == EWOULDBLOCK ? "in use by another daemon" : strerror(errno);
+  } else if (!(storage = fdopen(file, "r+"))) {
+    problem = strerror(errno);
+  } else if (!resume_storage()) {
+    fclose(storage);
+    return "couldn't be read";
+  }
+  if (problem) close(file);
+  return problem;
 }
 
 static bool is_too_far_ahead(int64_t time) {
@@ -158,8 +229,12 @@ static const char *take_line(char *line) {
   // A gauge that took such a time would refuse every true reading until then.
   if (is_too_far_ahead(reading.time)) return "too far in the future";
 
+  // The gauge only knows this run's readings.
+  static const char not_later[] = "not later than the reading before";
+  if (!is_after_stored(station, reading.time)) return not_later;
+
   thinner_PointListOrOutOfOrder result = thinner_Gauge_push(&station->gauge, &reading);
-  if (result.kind != thinner_PointListOrOutOfOrder_ok) return "not later than the reading before";
+  if (result.kind != thinner_PointListOrOutOfOrder_ok) return not_later;
   store(station, result.ok);
   return NULL;
 }
@@ -172,10 +247,27 @@ static void shut_down(Station *station) {
   thinner_drop_Gauge(&station->gauge);
 }
 
-int main(void) {
+int main(int count, char **arguments) {
+  if (count > 2) {
+    fputs(usage, stderr);
+    return exit_usage;
+  }
+
   if (!handle_signals()) {
     perror("couldn't prepare for a stop");
     return EXIT_FAILURE;
+  }
+
+  storage = stdout;
+  if (count == 2) {
+    // A stop waits for this too, as it does for a write.
+    sigprocmask(SIG_BLOCK, &stop_signals, NULL);
+    const char *problem = open_storage(arguments[1]);
+    sigprocmask(SIG_UNBLOCK, &stop_signals, NULL);
+    if (problem) {
+      fprintf(stderr, "%s: %s\n", arguments[1], problem);
+      return EXIT_FAILURE;
+    }
   }
 
   for (int i = 0; i < station_count; i++) {
@@ -185,7 +277,7 @@ int main(void) {
   int status = EXIT_SUCCESS;
   char *line = NULL;
   size_t capacity = 0;
-  for (size_t number = 1; !ferror(stdout) && read_line(&line, &capacity); number++) {
+  for (size_t number = 1; !ferror(storage) && read_line(&line, &capacity); number++) {
     const char *refusal = take_line(line);
     if (refusal) {
       fprintf(stderr, "line %zu: %s\n", number, refusal);
@@ -196,7 +288,9 @@ int main(void) {
   close(ended_input);
 
   for (int i = 0; i < station_count; i++) shut_down(&stations[i]);
-  if (ferror(stdout) || ferror(stdin)) {
+  bool has_failed = ferror(storage) || ferror(stdin);
+  if (storage != stdout && fclose(storage) != 0) has_failed = true;
+  if (has_failed) {
     fputs("couldn't read all the readings, or store all the points\n", stderr);
     status = EXIT_FAILURE;
   }

@@ -3,8 +3,14 @@
 
 #define _GNU_SOURCE  // For fopencookie.
 
+#include <stdio.h>
+
+static FILE *fdopen_with_faults(int descriptor, const char *mode);
+
 #define main daemon_main
+#define fdopen fdopen_with_faults
 #include "daemon.c"
+#undef fdopen
 #undef main
 
 #include <assert.h>
@@ -58,8 +64,25 @@ static ssize_t read_input(void *cookie, char *into, size_t room) {
   return -1;
 }
 
+// If it's set, the daemon's file is read from this instead.
+static Input *faulty_file;
+
+static ssize_t forbid_write(void *cookie, const char *bytes, size_t size) {
+  (void)cookie, (void)bytes, (void)size;
+  abort();
+}
+
+static FILE *fdopen_with_faults(int descriptor, const char *mode) {
+  if (!faulty_file) return fdopen(descriptor, mode);
+  close(descriptor);
+  cookie_io_functions_t calls = {.read = read_input, .write = forbid_write};
+  return fopencookie(faulty_file, mode, calls);
+}
+
 typedef struct {
   Input input;
+  // The daemon's argument, if it has one.
+  char *path;
   // If set, the write that would go past `room` bytes fails there. Later ones work again.
   bool will_fill;
   size_t room, position_when_full;
@@ -89,7 +112,9 @@ static void run_daemon(Run *run) {
   stdout = fopencookie(run, "w", (cookie_io_functions_t){.write = write_output});
   stderr = fmemopen(run->errors, sizeof run->errors, "w");
 
-  run->status = daemon_main();
+  // A new process would start with these clear.
+  for (int i = 0; i < station_count; i++) stations[i].has_stored = false;
+  run->status = daemon_main(run->path ? 2 : 1, (char *[]){"daemon", run->path, NULL});
 
   fclose(stdin), fclose(stdout), fclose(stderr);
   stdin = real_in, stdout = real_out, stderr = real_errors;
@@ -233,11 +258,49 @@ static void test_examples_of_times(void) {
              "line 3: cut short, or holds a zero byte\n");
 }
 
-int main(void) {
+static void expect_run_on_file(char *path, const char *input, const char *errors) {
+  Run run = {.input = {.bytes = input, .size = strlen(input)}, .path = path};
+  run_daemon(&run);
+  assert(run.stored_size == 0 && strcmp(run.errors, errors) == 0);
+  assert(run.status == (errors[0] != '\0'));
+}
+
+// A wrong time that was believed still holds its own gauge back after a restart, and no other.
+static void test_restart_after_wrong_time(char *path) {
+  system_clock = 1800000000;
+  remove(path);
+  expect_run_on_file(
+    path, "schie 1799999998 -400 0 0\nschie 1799999999 -400 0 0\nschie 1800000050 -400 0 0\n", "");
+  expect_run_on_file(
+    path, "schie 1800000000 -400 0 0\nvliet 1800000000 -420 0 0\nschie 1800000051 -400 0 0\n",
+    "line 1: not later than the reading before\n");
+
+  // Once the clock is set back, a stored time can be too far ahead as well, which comes first.
+  system_clock -= 100;
+  expect_run_on_file(path, "schie 1800000051 -400 0 0\n", "line 1: too far in the future\n");
+}
+
+// A daemon that doesn't know all the stored points takes no reading, and doesn't even end a line.
+static void test_file_that_fails_to_be_read(char *path) {
+  static const char points[] = "vliet 5 -420 0 0 move\nvliet 9 -420 0 0 line 5\n";
+  for (size_t size = 0; size < sizeof points; size++) {
+    faulty_file = &(Input){.bytes = points, .size = size, .ends_in_error = true};
+    Run run = {.input = {.bytes = readings, .size = readings_size}, .path = path};
+    run_daemon(&run);
+    assert(has_complained(&run) && run.input.position == 0 && run.stored_size == 0);
+  }
+  faulty_file = NULL;
+}
+
+// Takes a file to store in, which is left as the restart after a wrong time made it.
+int main(int count, char **arguments) {
+  assert(count == 2);
   test_disk_that_fills_for_a_moment();
   test_input_cut_short(false);
   test_input_cut_short(true);
   test_input_with_zeros();
   test_times_by_the_clock();
   test_examples_of_times();
+  test_file_that_fails_to_be_read(arguments[1]);
+  test_restart_after_wrong_time(arguments[1]);
 }

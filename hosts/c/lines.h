@@ -51,7 +51,7 @@ typedef struct {
 } StoredPoint;
 
 // Returns false if the line isn't a point. The gauge's name is left in the line, which it cuts up.
-static inline bool parse_point(char *line, StoredPoint *stored) {
+static bool parse_point(char *line, StoredPoint *stored) {
   const char *words[8];
   split_words(line, words, 8);
   *stored = (StoredPoint){.gauge = words[0], .has_start = words[6] != NULL};

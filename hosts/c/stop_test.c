@@ -83,7 +83,7 @@ static void start(Daemon *daemon) {
     if (daemon->signal_before_read) {
       stdin = fopencookie(daemon, "r", (cookie_io_functions_t){.read = read_after_signal});
     }
-    exit(daemon_main());
+    exit(daemon_main(1, (char *[]){"daemon", NULL}));
   }
   close(daemon->output.writer);
 }
