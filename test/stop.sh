@@ -9,9 +9,12 @@ cc -O2 -Wall -Wextra -Werror -iquote $out hosts/c/daemon.c $out/libthinner.a -o 
 rm -f $out/*.fifo
 mkfifo $out/input.fifo $out/output.fifo
 
-# Starts the daemon, which stores its points in $1, and opens its input as descriptor 3.
+# Starts the daemon, which stores its points in $1, and opens its input as descriptor 3. Any other
+# arguments are a command to run it by. Hangups aren't ignored, even if this script ignores them.
 start() {
-  $out/daemon < $out/input.fifo > "$1" 2> $out/errors.txt &
+  stored=$1
+  shift
+  env --default-signal=HUP "$@" $out/daemon < $out/input.fifo > "$stored" 2> $out/errors.txt &
   daemon=$!
   exec 3> $out/input.fifo
 }
@@ -40,7 +43,7 @@ stop() {
   test $status = "$2" || { echo "after SIG$1, the exit code was $status"; exit 1; }
 }
 
-for signal in TERM INT; do
+for signal in TERM INT HUP; do
   # The pending trend and the largest errors are stored.
   start $out/stored.txt
   awk 'BEGIN { for (t = 0; t < 3000; t++) print "vliet", t, -420 + int(t / 100), 0, 0 }' >&3
@@ -86,3 +89,18 @@ END
   grep -q 'store all the points' $out/errors.txt
   echo 'vliet 0 -420 0 0 move' | diff - $out/stored.txt
 done
+
+# Under nohup it takes the readings that follow a hangup, and SIGTERM still stops it.
+start $out/stored.txt nohup
+echo 'vliet 0 -420 0 0' >&3
+wait_until has_read_all
+kill -HUP $daemon
+echo 'vliet 1 -419 0 0' >&3
+wait_until has_read_all
+stop TERM 0
+diff - $out/stored.txt <<'END'
+vliet 0 -420 0 0 move
+# schie: largest error 0.000 mm
+vliet 1 -419 0 0 line 0
+# vliet: largest error 0.000 mm
+END
