@@ -1,7 +1,7 @@
 // Runs the daemon's own main in a child process, and stops it by a signal at each byte of its input
 // and of its output. It has to print and exit just as if its input had ended there.
 
-#define _GNU_SOURCE  // For fopencookie and F_SETPIPE_SZ.
+#define _GNU_SOURCE  // For fopencookie, F_SETPIPE_SZ and terminals.
 
 #define main daemon_main
 #include "daemon.c"
@@ -10,8 +10,10 @@
 #include <assert.h>
 #include <fcntl.h>
 #include <signal.h>
+#include <sys/ioctl.h>
 #include <sys/socket.h>
 #include <sys/wait.h>
+#include <termios.h>
 #include <unistd.h>
 
 // A crossing, a pump switch, an outage and a refusal, with readings pending at both gauges.
@@ -53,6 +55,9 @@ typedef struct {
   // If it's not 0, this signal comes just before the read that follows `unread_size` bytes.
   int signal_before_read;
   size_t unread_size;
+  bool ignores_hangups;
+  // Whether its input is its own terminal, which sends it SIGHUP on being closed.
+  bool owns_terminal;
   pid_t pid;
 } Daemon;
 
@@ -76,6 +81,10 @@ static void start(Daemon *daemon) {
   assert(daemon->pid != -1);
   if (daemon->pid == 0) {
     alarm(20);  // This ends a daemon that doesn't stop.
+    signal(SIGHUP, daemon->ignores_hangups ? SIG_IGN : SIG_DFL);
+    if (daemon->owns_terminal) {
+      assert(setsid() != -1 && ioctl(daemon->input.reader, TIOCSCTTY, 0) == 0);
+    }
     dup2(daemon->input.reader, STDIN_FILENO);
     dup2(daemon->output.writer, STDOUT_FILENO);
     dup2(daemon->output.writer, STDERR_FILENO);
@@ -117,10 +126,14 @@ static Outcome finish(const Daemon *daemon) {
   return outcome;
 }
 
+static void close_input(Daemon *daemon) {
+  close(daemon->input.writer);
+  daemon->input.writer = -1;
+}
+
 static Outcome outcome_of_ending(size_t input_size) {
   Daemon daemon = prepare(input_size, false);
-  close(daemon.input.writer);
-  daemon.input.writer = -1;
+  close_input(&daemon);
   start(&daemon);
   Outcome outcome = finish(&daemon);
   assert(WIFEXITED(outcome.status) && strstr(outcome.printed, "# vliet: largest error"));
@@ -158,6 +171,52 @@ static void test_stop_at_each_byte_of_input(int signal, bool is_socket) {
     kill(daemon.pid, signal);
     assert(write(daemon.input.writer, readings, readings_size) == readings_size);
     kill(daemon.pid, SIGCONT);
+    expect_outcome(&daemon, &expected);
+  }
+}
+
+static void test_ignored_hangup_at_each_byte_of_input(bool is_socket) {
+  Outcome expected = outcome_of_ending(readings_size);
+  for (size_t size = 0; size <= readings_size; size++) {
+    Daemon daemon = prepare(size, is_socket);
+    daemon.ignores_hangups = true;
+    start(&daemon);
+    await_rest(&daemon);
+    kill(daemon.pid, SIGHUP);
+    await_rest(&daemon);
+    ssize_t rest = readings_size - size;
+    assert(write(daemon.input.writer, readings + size, rest) == rest);
+    close_input(&daemon);
+    expect_outcome(&daemon, &expected);
+  }
+}
+
+// The terminal passes on each byte as it comes, and they're all ready before the daemon starts.
+static Daemon prepare_terminal(size_t input_size) {
+  int writer = posix_openpt(O_RDWR | O_NOCTTY);
+  assert(writer != -1 && grantpt(writer) == 0 && unlockpt(writer) == 0);
+  int reader = open(ptsname(writer), O_RDWR | O_NOCTTY);
+  struct termios mode;
+  assert(tcgetattr(reader, &mode) == 0);
+  cfmakeraw(&mode);
+  assert(tcsetattr(reader, TCSANOW, &mode) == 0);
+
+  assert(write(writer, readings, input_size) == (ssize_t)input_size);
+  for (int ready = 0; (size_t)ready < input_size; usleep(100)) {
+    assert(ioctl(reader, FIONREAD, &ready) == 0);
+  }
+  return (Daemon){.input = {.reader = reader, .writer = writer}, .output = open_channel(false)};
+}
+
+// The daemon is reading from the terminal. If that's a shell's, SIGHUP only comes later, if at all.
+static void test_terminal_closed_at_each_byte_of_input(bool owns_terminal) {
+  for (size_t size = 0; size <= readings_size; size++) {
+    Outcome expected = outcome_of_ending(size);
+    Daemon daemon = prepare_terminal(size);
+    daemon.owns_terminal = owns_terminal;
+    start(&daemon);
+    await_rest(&daemon);
+    close_input(&daemon);
     expect_outcome(&daemon, &expected);
   }
 }
@@ -202,14 +261,20 @@ static void test_stop_while_storage_is_slow(size_t input_size, int first, int se
 }
 
 int main(void) {
-  static const int signals[] = {SIGTERM, SIGINT};
+  static const int signals[] = {SIGTERM, SIGINT, SIGHUP};
+  enum { signal_count = sizeof signals / sizeof *signals };
   size_t size_before_refusal = strstr(readings, "vliet 12 -420") - readings;
-  for (int i = 0; i < 2; i++) {
+  for (int i = 0; i < signal_count; i++) {
     test_stop_at_each_byte_of_input(signals[i], false);
     test_stop_at_each_byte_of_input(signals[i], true);
-    for (int j = 0; j < 2; j++) {
+    for (int j = 0; j < signal_count; j++) {
       test_stop_while_storage_is_slow(size_before_refusal, signals[i], signals[j]);
       test_stop_while_storage_is_slow(readings_size - 2, signals[i], signals[j]);
     }
   }
+
+  test_ignored_hangup_at_each_byte_of_input(false);
+  test_ignored_hangup_at_each_byte_of_input(true);
+  test_terminal_closed_at_each_byte_of_input(true);
+  test_terminal_closed_at_each_byte_of_input(false);
 }
