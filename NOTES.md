@@ -17,7 +17,7 @@
 11. The sample daemon stores nothing after a failed write. It says so and stops at once, with exit code 1.
 12. The sample daemon takes no reading from a line that lacks its newline or holds a zero byte, even the last line. It reports that line, goes on, and ends with exit code 1.
 13. The sample daemon refuses a reading, missing or not, that's more than 60 seconds ahead of the system clock when its line is taken. That leaves what's stored exactly as if the line had never come. It reports the line, goes on, and ends with exit code 1.
-14. Stopping the sample daemon by SIGTERM or SIGINT stores exactly what ending its input at that place would, with the same exit code. It waits for no more input, and neither slow storage nor a second signal changes the outcome.
+14. Stopping the sample daemon by SIGTERM, SIGINT or a hangup that isn't ignored stores exactly what ending its input at that place would, with the same exit code. It waits for no more input, and neither slow storage nor a second signal changes the outcome.
 15. Read back from a flushed gauge's points, the level of every reading that isn't bad is within its tolerance, and no level is given inside an outage.
 16. Thinning changes no count. Watching the gauge's own warning levels, a report has exactly the counts that keeping every reading would give.
 17. Two adjoining periods' counts add up to those of the whole.
@@ -43,6 +43,7 @@
 - The sample daemon gives one reason for refusing a line, the first that applies: damaged, malformed or of no known gauge, too far in the future, or not later than the reading before.
 - The sample daemon's file has to be a regular one, since a pipe or a device can't be read back. It's held by `flock`, under any of its names, which keeps out no program that doesn't ask for that lock. More than one argument makes the daemon exit with 2.
 - In that file, a point is a line that the reporter would read as one, even if it's out of order or wrongly joined. A line with a zero byte isn't.
+- If the sample daemon reads from a terminal, closing that terminal is a hangup and no failure to read, unless hangups are ignored.
 - The mean is that of the exact line, and not of the rounded levels. It's exact whenever that's a whole number of thousandths.
 - The first point of a list is never a pump start, since it has no point before. The point before a period's first may lie outside the period.
 - The sample reporter names only the first wrong line. A damaged `#` line is wrong too, and so are a blank line and a malformed line of another gauge. Other gauges' points aren't checked for their order or joins.

@@ -20,7 +20,7 @@ Given a file, as in `dist/daemon points.txt`, it creates that file or appends to
 
 Its times are seconds since the start of 1970, UTC. It refuses a reading that's more than 60 seconds ahead of the system clock, so keep that clock right. A wrong time that isn't that far ahead is still believed, and its gauge then refuses the true readings up to that time, even after a restart on the same file. That's at most a minute of live readings, but may be all the rest of an old file. No time is refused for its age.
 
-To stop it, end its input, or send it SIGTERM or SIGINT. A signal ends the input at what the daemon has read so far, which may be in mid-line. It then stores each gauge's pending trend and largest error, and exits with 0, or with 1 if it refused a line or couldn't read or store. It waits for slow storage, but not for more input, and a second signal changes nothing. Lines that were sent but not yet read don't count, so to keep those too, end the input instead.
+To stop it, end its input, or send it SIGTERM, SIGINT or SIGHUP, as closing its terminal does. If it was started with hangups ignored, as by `nohup`, it still ignores them. A signal ends the input at what the daemon has read so far, which may be in mid-line. It then stores each gauge's pending trend and largest error, and exits with 0, or with 1 if it refused a line or couldn't read or store. It waits for slow storage, but not for more input, and a second signal changes nothing. Lines that were sent but not yet read don't count, so to keep those too, end the input instead.
 
 A kill (SIGKILL, or another fatal signal) or a power cut still loses the largest errors, any lines that were read but not yet taken, and each gauge's readings since its last stored point. That's up to 3,600 readings a gauge, or an hour at one a second. There's no flush on a timer, so a silent gauge's may be much older. The daemon doesn't sync its output, so a power cut also loses the points that storage hadn't yet made safe.
 
@@ -219,7 +219,7 @@ No rule rests on a check at run time.
 - That a report which counts at least the gauge's bad flags as bad is the same as if the gauge had none. tests/bad_readings.tests compares the two.
 - The C interface and the callers. test/hosts.sh runs the daemon, and checks a year of readings from C. It also cuts the daemon's input, damages it and fails its output, at each byte in turn.
 - That a line from the future changes nothing that's stored. test/hosts.sh sets the daemon's clock, and puts such a line before each of the others.
-- That SIGTERM and SIGINT store just what ending the input would. test/hosts.sh signals the daemon at each byte of its input and of its output, and test/stop.sh stops the built program. Both need Linux.
+- That SIGTERM, SIGINT and SIGHUP store just what ending the input would, and that an ignored hangup changes nothing. test/hosts.sh signals the daemon at each byte of its input and of its output, and closes its terminal, and test/stop.sh stops the built program. Both need Linux.
 - That gauges and lists of points leak no memory, and that a gauge doesn't grow with age. test/hosts.sh counts the library's blocks from C, and test/valgrind.sh runs that test and the daemon under valgrind, if it's installed.
 - The reporter, which test/reporter.sh runs on the daemon's output, on wrong lines and on a million points. test/valgrind.sh checks that it leaks nothing, and so that histories and reports don't.
 - That lost lines never make the reporter draw a line that the daemon didn't. test/lost_lines.sh deletes lines at random from 200 stored files, and checks each second's report.

@@ -3,7 +3,7 @@
 //     GAUGE TIME LEVEL QUALITY PUMPS
 //
 // with "-" for a missing level, and it stores the kept points in the file that it's given, or else
-// on standard output. SIGTERM and SIGINT end its input.
+// on standard output. SIGTERM, SIGINT and a hangup that isn't ignored end its input.
 
 #include "lines.h"
 #include "thinner.h"
@@ -11,6 +11,7 @@
 #include <errno.h>
 #include <fcntl.h>
 #include <inttypes.h>
+#include <poll.h>
 #include <signal.h>
 #include <stdarg.h>
 #include <stdio.h>
@@ -78,6 +79,8 @@ static sigset_t stop_signals;
 static volatile sig_atomic_t is_stopping;
 // A descriptor that's always at its end.
 static int ended_input;
+// Whether the input is a terminal, and hangups aren't ignored.
+static bool input_can_hang_up;
 
 // A stop really ends the input. What was read is still in stdin's buffer, and the next read finds
 // the end. A flag alone would miss a signal that came between its test and the read.
@@ -109,10 +112,17 @@ static bool handle_signals(void) {
   sigemptyset(&stop_signals);
   sigaddset(&stop_signals, SIGTERM);
   sigaddset(&stop_signals, SIGINT);
+  struct sigaction hangup;
+  sigaction(SIGHUP, NULL, &hangup);
+  bool stops_at_hangup = hangup.sa_handler != SIG_IGN;
+  if (stops_at_hangup) sigaddset(&stop_signals, SIGHUP);
+  input_can_hang_up = stops_at_hangup && isatty(fileno(stdin));
+
   struct sigaction stop = {.sa_handler = end_input, .sa_flags = SA_RESTART};
   sigemptyset(&stop.sa_mask);
   sigaction(SIGTERM, &stop, NULL);
   sigaction(SIGINT, &stop, NULL);
+  if (stops_at_hangup) sigaction(SIGHUP, &stop, NULL);
   sigprocmask(SIG_UNBLOCK, &stop_signals, NULL);
 
   // A write to a closed pipe, or past a file's size limit, then fails like any other.
@@ -121,11 +131,20 @@ static bool handle_signals(void) {
   return true;
 }
 
+// Whether a read only failed because the daemon is being stopped.
+static bool is_stop(int error) {
+  // Some reads fail in spite of SA_RESTART, such as one from a socket with a time limit.
+  if (error == EINTR) return is_stopping;
+
+  // Closing a terminal fails the read that waits on it, before any SIGHUP comes.
+  struct pollfd input = {.fd = STDIN_FILENO};
+  return error == EIO && input_can_hang_up && poll(&input, 1, 0) == 1 && (input.revents & POLLHUP);
+}
+
 // Returns false at the end of the input.
 static bool read_line(char **line, size_t *capacity) {
   bool has_line = getline(line, capacity, stdin) != -1;
-  // Some reads fail in spite of SA_RESTART, such as one from a socket with a time limit.
-  if (is_stopping && ferror(stdin) && errno == EINTR) clearerr(stdin);
+  if (ferror(stdin) && is_stop(errno)) clearerr(stdin);
   return has_line;
 }
 
