@@ -112,6 +112,10 @@ It only draws a `line T` if the gauge's point before it in the input has time T.
 
 A failed write or a power cut can leave an unfinished last line, which the daemon ends when it's next given that file. If the reporter then refuses that line, delete it while no daemon runs on the file. One that was cut just after `line` is read as a bare `line`. Before you append by `>>`, remove the unfinished line yourself, or the next point runs into it and is lost.
 
+**A report shows readings that aren't stored yet as time with no level,** just like an outage. A running daemon holds back each gauge's readings since its last stored point. That's up to 3,599 readings: an hour at one a second, or five hours at one every 5 seconds. There's no flush on a timer, so a silent gauge's stay absent until its next reading or the daemon's stop, however long that takes. A file that's cut at midnight loses the line across the cut, so a day's file can lack that much at each end.
+
+For a complete report, first stop the daemon, or wait until it has stored a point of that gauge at or after `END`. Then give the reporter all the lines from the gauge's last point before `START` to that point, or to the stop. For a day, that means joining its file to those before and after it, in order, as by `cat`.
+
 **A level that's read back in a bad stretch may be far from the readings,** so a report should count at least the gauge's bad flags as bad. The points don't say which those were. For the sample daemon's, give the reporter a `BAD_FLAGS` that includes 1.
 
 **Lowest, highest and mean describe the redrawn trend,** and not the readings, so a peak that was within tolerance may not show. **Pump time in an outage isn't counted,** even if the pump ran on both sides of it. The times above and below one of the gauge's own warning levels are just what keeping every reading would give. For another level, they too describe the redrawn trend.
@@ -224,6 +228,7 @@ No rule rests on a check at run time.
 - The reporter, which test/reporter.sh runs on the daemon's output, on wrong lines and on a million points. test/valgrind.sh checks that it leaks nothing, and so that histories and reports don't.
 - That lost lines never make the reporter draw a line that the daemon didn't. test/lost_lines.sh deletes lines at random from 200 stored files, and checks each second's report.
 - That no restart and no second daemon puts a file's points out of order. test/restart.sh tries 200 runs whose times overlap, a file that's cut at each byte, and daemons that start at once. test/hosts.sh fails the reading of the file at each byte.
+- How much a report on a running daemon's points can lack, and that a stop completes it, which test/stop.sh checks.
 - What a question costs. test/hosts.sh requires a year's hourly reports from a million points within a second, and the tests report on the longest period that there is.
 - The commands and the C examples above, which test/readme.sh runs as they're written.
 

@@ -5,7 +5,9 @@ set -e
 # Scripts run side by side, so this one has its own build.
 out=dist/stop
 stet build --lib c thinner.stet -o $out
-cc -O2 -Wall -Wextra -Werror -iquote $out hosts/c/daemon.c $out/libthinner.a -o $out/daemon
+for name in daemon reporter; do
+  cc -O2 -Wall -Wextra -Werror -iquote $out hosts/c/$name.c $out/libthinner.a -o $out/$name
+done
 rm -f $out/*.fifo
 mkfifo $out/input.fifo $out/output.fifo
 
@@ -104,3 +106,24 @@ vliet 0 -420 0 0 move
 vliet 1 -419 0 0 line 0
 # vliet: largest error 0.000 mm
 END
+
+# Takes the end of a period from 0, and how many of its seconds have no level.
+expect_absent() {
+  $out/reporter vliet 0 "$1" "$1" 1 < $out/stored.txt | grep -q " $2 with no level"
+}
+
+# A running daemon's points lack up to 3,599 readings, until one more comes or it's stopped.
+for step in 1 5; do
+  start $out/stored.txt
+  seq 0 3599 | awk -v step=$step '{ print "vliet", step * $1, -420 + int($1 / 20), 0, 0 }' >&3
+  wait_until has_read_all
+  expect_absent $((3599 * step + 1)) $((3599 * step))
+  echo "vliet $((3600 * step)) -240 0 0" >&3
+  wait_until expect_absent $((3600 * step + 1)) 0
+
+  echo "vliet $((3601 * step)) -240 0 0" >&3
+  wait_until has_read_all
+  expect_absent $((3601 * step + 1)) $step
+  stop TERM 0
+  expect_absent $((3601 * step + 1)) 0
+done
