@@ -22,6 +22,8 @@ Its times are seconds since the start of 1970, UTC. It refuses a reading that's 
 
 To stop it, end its input, or send it SIGTERM, SIGINT or SIGHUP, as closing its terminal does. If it was started with hangups ignored, as by `nohup`, it still ignores them. A signal ends the input at what the daemon has read so far, which may be in mid-line. It then stores each gauge's pending trend and largest error, and exits with 0, or with 1 if it refused a line or couldn't read or store. It waits for slow storage, but not for more input, and a second signal changes nothing. Lines that were sent but not yet read don't count, so to keep those too, end the input instead.
 
+**Ctrl-C on `dist/daemon | tee FILE` loses the pending readings,** and the daemon may still exit with 0. The signal ends `tee` too, and the daemon can't know that nobody read its last points. Closing the terminal does the same, even with `tee -i`. To be safe, run `dist/daemon FILE`, and watch it with `tail -f FILE`. If you need a pipeline, stop it by ending the daemon's input, or by signaling the daemon alone.
+
 A kill (SIGKILL, or another fatal signal) or a power cut still loses the largest errors, any lines that were read but not yet taken, and each gauge's readings since its last stored point. That's up to 3,600 readings a gauge, or an hour at one a second. There's no flush on a timer, so a silent gauge's may be much older. The daemon doesn't sync its output, so a power cut also loses the points that storage hadn't yet made safe.
 
 ## Call it
