@@ -1,7 +1,7 @@
 # Notes
 
 ## Open questions
-- Should a warning level crossing or a pump switch among bad readings still be stored? The ticket on a faulty sensor's jumps asks for just the first and the last of a bad stretch, and names neither. SPEC.md and rules 3 and 16 require both sides of each, so they're kept. A faulty sensor that jumps back and forth across a warning level therefore still has every such jump stored. Dropping those would change SPEC.md's "always kept", and the times above and below in a report that doesn't count those flags as bad.
+None.
 
 ## Rules that must always hold
 1. The redrawn trend is within tolerance of every reading that isn't bad, and within the tighter one near a warning level. A reading is bad if it has any of its gauge's `bad_flags`.

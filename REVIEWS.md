@@ -43,3 +43,7 @@ Each of these follows the written rules. The four above are still open.
    - Pump time in an outage: the undamaged file in 5 gives 20 s, though the pump may have run for all 1,020.
 
 Gap 1 also needs no wrong time. If a new daemon stores a point before the old one has been stopped, the old one's last point comes after it in the file. Both exit with 0, and the reporter refuses that gauge.
+
+## What the owner decided
+
+Gaps 1, 4 and 5 are fixed, and README.md now warns of 6 and 7. The others are accepted, so crossings and pump switches among bad readings are still stored.
