@@ -156,7 +156,7 @@ static Station *parse_line(char *line, thinner_Reading *reading) {
   return find_station(words[0]);
 }
 
-// Nothing is stored after a failed write, since a later line would be drawn across the lost points.
+// Nothing is stored after a failed write, since it could run into an unfinished line.
 __attribute__((format(printf, 1, 2))) static void store_text(const char *format, ...) {
   if (ferror(storage)) return;
 
