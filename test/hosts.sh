@@ -1,15 +1,11 @@
 #!/bin/sh
 # Builds the library for C, and tests it through the callers in hosts/c.
-set -e
+. test/helpers/common.sh
 
-stet build --lib c thinner.stet -o dist/c
-compile() {
-  cc -O2 -Wall -Wextra -Werror -iquote dist/c "hosts/c/$1.c" dist/c/libthinner.a -o "dist/$1"
-}
+build daemon reporter daemon_test stop_test year_test history_test memory_test
 
-compile daemon
-dist/daemon < hosts/c/sample.txt > dist/stored.txt
-diff - dist/stored.txt <<'END'
+$out/daemon < hosts/c/sample.txt > $out/stored.txt
+diff - $out/stored.txt <<'END'
 schie 0 -340 0 0 move
 vliet 0 -420 0 0 move
 schie 9 -303 0 0 line 0
@@ -34,26 +30,25 @@ END
 jumps() {
   awk -v gauge="$1" -v quality="$2" 'BEGIN {
     for (time = 0; time < 7200; time++) print gauge, time, time % 2 ? -470 : -370, quality, 0
-  }' | dist/daemon > dist/stored.txt
+  }' | $out/daemon > $out/stored.txt
 }
 
 for gauge in schie vliet; do
   jumps $gauge 1
-  grep -v '^#' dist/stored.txt > dist/points.txt
-  diff - dist/points.txt <<END
+  grep -v '^#' $out/stored.txt > $out/points.txt
+  diff - $out/points.txt <<END
 $gauge 0 -370 1 0 move
 $gauge 3600 -370 1 0 line 0
 $gauge 7199 -470 1 0 line 3600
 END
-  grep -qxF "# $gauge: largest error 0.000 mm" dist/stored.txt
+  grep -qxF "# $gauge: largest error 0.000 mm" $out/stored.txt
 
   jumps $gauge 4294967294
-  test "$(grep -c "^$gauge " dist/stored.txt)" = 7200
+  test "$(grep -c "^$gauge " $out/stored.txt)" = 7200
 done
 
 # Bad lines are reported, and the good ones around them are still stored.
-status=0
-dist/daemon > dist/stored.txt 2>&1 <<'END' || status=$?
+expect_exit 1 $out/daemon > $out/stored.txt 2>&1 <<'END'
 vliet 5 1 0 0
 vliet 5 2 0 0
 vliet 6 2147483648 0 0
@@ -61,8 +56,7 @@ amstel 6 1 0 0
 
 vliet 6 3 0 0
 END
-test "$status" = 1
-diff - dist/stored.txt <<'END'
+diff - $out/stored.txt <<'END'
 vliet 5 1 0 0 move
 line 2: not later than the reading before
 line 3: not a reading of a known gauge
@@ -74,54 +68,45 @@ vliet 6 3 0 0 line 5
 END
 
 # So are damaged lines. Zero bytes run into a crossing, and the last line is cut from pumps 12 to 1.
-status=0
 printf 'schie 0 -400 0 12\nschie 1 -400 0 12\000\000schie 2 -200 0 12\nschie 3 -400 0 1' \
-  | dist/daemon > dist/stored.txt 2>&1 || status=$?
-diff - dist/stored.txt <<'END'
+  | expect_exit 1 $out/daemon > $out/stored.txt 2>&1
+diff - $out/stored.txt <<'END'
 schie 0 -400 0 12 move
 line 2: cut short, or holds a zero byte
 line 3: cut short, or holds a zero byte
 # schie: largest error 0.000 mm
 # vliet: largest error 0.000 mm
 END
-test "$status" = 1
 
 # One wrong time doesn't hide the true readings after it, or the crossing between them.
-status=0
-dist/daemon > dist/stored.txt 2> dist/errors.txt <<'END' || status=$?
+expect_exit 1 $out/daemon > $out/stored.txt 2> $out/errors.txt <<'END'
 schie 100 -310 0 0
 schie 99999999999 -310 0 0
 schie 102 -305 0 0
 schie 103 -295 0 0
 END
-diff - dist/stored.txt <<'END'
+diff - $out/stored.txt <<'END'
 schie 100 -310 0 0 move
 schie 102 -305 0 0 line 100
 schie 103 -295 0 0 line 102
 # schie: largest error 0.000 mm
 # vliet: largest error 0.000 mm
 END
-echo 'line 2: too far in the future' | diff - dist/errors.txt
-test "$status" = 1
+echo 'line 2: too far in the future' | diff - $out/errors.txt
 
 # A daemon's input never ends, so it can't wait until then to say that the disk is full.
-status=0
 awk 'BEGIN { for (time = 0; ; time++) print "vliet", time, 0, 0, 0 }' \
-  | timeout 20 dist/daemon > /dev/full 2> dist/errors.txt || status=$?
-test "$status" = 1
-grep -q 'store all the points' dist/errors.txt
+  | expect_exit 1 timeout 20 $out/daemon > /dev/full 2> $out/errors.txt
+grep -q 'store all the points' $out/errors.txt
 
 # Nor does it die without a word when its file reaches a size limit.
-status=0
 awk 'BEGIN { for (time = 0; ; time++) print "vliet", time, 0, 0, 0 }' \
-  | (ulimit -f 1 && timeout 20 dist/daemon > dist/stored.txt 2> dist/errors.txt) || status=$?
-test "$status" = 1
-grep -q 'store all the points' dist/errors.txt
+  | (ulimit -f 1 && expect_exit 1 timeout 20 $out/daemon > $out/stored.txt 2> $out/errors.txt)
+grep -q 'store all the points' $out/errors.txt
 
-compile daemon_test
-dist/daemon_test dist/restarted.txt
-grep -v '^#' dist/restarted.txt > dist/points.txt
-diff - dist/points.txt <<'END'
+$out/daemon_test $out/restarted.txt
+grep -v '^#' $out/restarted.txt > $out/points.txt
+diff - $out/points.txt <<'END'
 schie 1799999998 -400 0 0 move
 schie 1799999999 -400 0 0 line 1799999998
 schie 1800000050 -400 0 0 move
@@ -129,19 +114,14 @@ vliet 1800000000 -420 0 0 move
 schie 1800000051 -400 0 0 move
 END
 
-compile reporter
 for gauge in schie vliet; do
-  dist/reporter $gauge 1799999998 1800000052 60 1 < dist/restarted.txt > /dev/null
+  $out/reporter $gauge 1799999998 1800000052 60 1 < $out/restarted.txt > /dev/null
 done
 
-compile stop_test
-dist/stop_test
+$out/stop_test
 
-compile year_test
-dist/year_test
+$out/year_test
 
-compile history_test
-dist/history_test
+$out/history_test
 
-compile memory_test
-dist/memory_test
+$out/memory_test

@@ -1,13 +1,8 @@
 #!/bin/sh
 # Runs the sample reporter on what's left of the sample daemon's lines, after some have been lost.
-set -e
+. test/helpers/common.sh
 
-# Scripts run side by side, so this one has its own build.
-out=dist/lost_lines
-stet build --lib c thinner.stet -o $out
-for name in daemon reporter; do
-  cc -O2 -Wall -Wextra -Werror -iquote $out hosts/c/$name.c $out/libthinner.a -o $out/$name
-done
+build daemon reporter
 
 # Takes the reporter's arguments. Prints its reports without their levels, and the lines it names.
 report() {

@@ -1,6 +1,6 @@
 #!/bin/sh
 # Runs README.md's commands and its C examples, as they're written there.
-set -e
+. test/helpers/common.sh
 
 # Prints README.md's first, second or later block in the given language.
 block() {
@@ -10,10 +10,7 @@ block() {
     $0 == fence { inside = ++seen == wanted }' README.md
 }
 
-# Scripts run side by side, so this one has its own build.
-out=dist/readme
-rm -rf $out
-mkdir -p $out
+# Runs a block of commands, with this script's folder in place of dist/.
 run_commands() {
   block sh "$1" | sed "s|dist/|$out/|g" > $out/commands.sh
   sh -e $out/commands.sh > $out/printed.txt
@@ -27,15 +24,12 @@ block text 2 | diff - $out/printed.txt
 # Takes the number of a C block, and that of the text which it has to print.
 check_example() {
   block c "$1" > $out/example.c
-  cc -O2 -Wall -Wextra -Werror -iquote $out/c $out/example.c $out/c/libthinner.a -o $out/example
+  compile example $out/example.c
   $out/example > $out/printed.txt 2>&1
   block text "$2" | diff - $out/printed.txt
 
   # Callers copy the example, so it mustn't leak.
-  if command -v valgrind > /dev/null; then
-    valgrind -q --error-exitcode=99 --leak-check=full --errors-for-leak-kinds=all $out/example \
-      > /dev/null
-  fi
+  if has_valgrind; then check_memory $out/example; fi
 }
 
 check_example 1 1

@@ -1,16 +1,8 @@
 #!/bin/sh
 # Runs the sample reporter on what the sample daemon stores, and on lines that it mustn't believe.
-set -e
+. test/helpers/common.sh
 
-# Scripts run side by side, so this one has its own build.
-out=dist/reporter_test
-stet build --lib c thinner.stet -o $out
-compile() {
-  cc -O2 -Wall -Wextra -Werror -iquote $out "hosts/c/$1.c" $out/libthinner.a -o "$out/$1"
-}
-
-compile daemon
-compile reporter
+build daemon reporter
 $out/daemon < hosts/c/sample.txt > $out/stored.txt
 report() { $out/reporter "$@" < $out/stored.txt; }
 
@@ -103,10 +95,9 @@ END
 
 # Takes the exit code, the start of the complaint, and the arguments. No report may be printed.
 expect_refusal() {
-  code=$1 complaint=$2 status=0
+  code=$1 complaint=$2
   shift 2
-  $out/reporter "$@" > $out/printed.txt 2> $out/errors.txt || status=$?
-  test "$status" = "$code"
+  expect_exit "$code" $out/reporter "$@" > $out/printed.txt 2> $out/errors.txt
   test ! -s $out/printed.txt
   head -n 1 $out/errors.txt | grep -q "^$complaint"
 }
@@ -144,10 +135,8 @@ expect_refusal 2 usage schie '' 30 30 0 < $out/stored.txt
 
 # A full disk is reported, however few or many periods there are.
 for end in 1 9223372036854775807; do
-  status=0
-  timeout 20 $out/reporter schie 0 $end 1 0 < $out/stored.txt > /dev/full 2> $out/errors.txt \
-    || status=$?
-  test "$status" = 1
+  expect_exit 1 timeout 20 $out/reporter schie 0 $end 1 0 < $out/stored.txt \
+    > /dev/full 2> $out/errors.txt
   grep -q 'print all the reports' $out/errors.txt
 done
 

@@ -1,25 +1,19 @@
 #!/bin/sh
 # Runs the sample daemon on a file that other runs have stored in, or still do.
-set -e
+. test/helpers/common.sh
+. test/helpers/background.sh
 
-# Scripts run side by side, so this one has its own build.
-out=dist/restart
-stet build --lib c thinner.stet -o $out
-for name in daemon reporter; do
-  cc -O2 -Wall -Wextra -Werror -iquote $out hosts/c/$name.c $out/libthinner.a -o $out/$name
-done
-rm -f $out/*.txt $out/*.fifo
+build daemon reporter
 file=$out/stored.txt
 
 readings() { seq "$@" | sed 's/.*/vliet & -420 0 0/'; }
 
 # Takes the exit code and the arguments. Nothing may be printed on standard output.
 run() {
-  code=$1 status=0
+  code=$1
   shift
-  timeout 20 $out/daemon "$@" > $out/printed.txt 2> $out/errors.txt || status=$?
+  expect_exit "$code" timeout 20 $out/daemon "$@" > $out/printed.txt 2> $out/errors.txt
   diff /dev/null $out/printed.txt
-  test $status = "$code" || { echo "the exit code was $status"; exit 1; }
 }
 
 # A reading is sent again after a restart.
@@ -48,22 +42,9 @@ vliet 10 -420 0 0 move
 # vliet: largest error 0.000 mm
 END
 
-# Waits until a command succeeds, or fails after 20 seconds.
-wait_until() {
-  for _ in $(seq 2000); do
-    if "$@"; then return; fi
-    sleep 0.01
-  done
-  echo "gave up waiting until: $*"
-  exit 1
-}
-
 # A second daemon is started before the first has stopped.
 rm $file
-mkfifo $out/input.fifo
-$out/daemon $file < $out/input.fifo &
-first=$!
-exec 3> $out/input.fifo
+start /dev/null $out/daemon $file
 readings 0 9 >&3
 wait_until test -s $file
 readings 100 100 | run 1 $file
@@ -73,9 +54,7 @@ echo 'vliet 0 -420 0 0 move' | diff - $file
 # The first goes on. Once it's killed, the file is free.
 readings 20 20 >&3
 wait_until grep -q '^vliet 20 ' $file
-kill -KILL $first
-wait $first || true
-exec 3>&-
+stop KILL 137
 readings 100 100 | run 0 $file
 diff - $file <<'END'
 vliet 0 -420 0 0 move
@@ -110,7 +89,7 @@ echo 'vliet -9223372036854775808 0 0 0' | run 1 $file
 # The file doesn't stand in for a standard stream that was left closed.
 rm $file
 readings 0 0 | $out/daemon $file >&-
-readings 0 1 | $out/daemon $file 2>&- || test $? = 1
+readings 0 1 | expect_exit 1 $out/daemon $file 2>&-
 run 1 $file <&-
 echo "couldn't read all the readings, or store all the points" | diff - $out/errors.txt
 grep -v '^# .*: largest error' $file > $out/points.txt
