@@ -223,15 +223,15 @@ No rule rests on a check at run time.
 ## What's only tested
 
 - That a report which counts at least the gauge's bad flags as bad is the same as if the gauge had none. tests/bad_readings.tests compares the two.
-- The C interface and the callers. test/hosts.sh runs the daemon, and checks a year of readings from C. It also cuts the daemon's input, damages it and fails its output, at each byte in turn.
-- That a line from the future changes nothing that's stored. test/hosts.sh sets the daemon's clock, and puts such a line before each of the others.
-- That SIGTERM, SIGINT and SIGHUP store just what ending the input would, and that an ignored hangup changes nothing. test/hosts.sh signals the daemon at each byte of its input and of its output, and closes its terminal, and test/stop.sh stops the built program. Both need Linux.
-- That gauges and lists of points leak no memory, and that a gauge doesn't grow with age. test/hosts.sh counts the library's blocks from C, and test/valgrind.sh runs that test and the daemon under valgrind, if it's installed.
+- The C interface and the callers. test/library.sh checks a year of readings from C. test/daemon.sh runs the daemon, and cuts the daemon's input, damages it and fails its output, at each byte in turn.
+- That a line from the future changes nothing that's stored. test/daemon.sh sets the daemon's clock, and puts such a line before each of the others.
+- That SIGTERM, SIGINT and SIGHUP store just what ending the input would, and that an ignored hangup changes nothing. test/stop.sh signals the daemon at each byte of its input and of its output, and closes its terminal. It needs Linux.
+- That gauges and lists of points leak no memory, and that a gauge doesn't grow with age. test/library.sh counts the library's blocks from C, and test/valgrind.sh runs that test and the daemon under valgrind, if it's installed.
 - The reporter, which test/reporter.sh runs on the daemon's output, on wrong lines and on a million points. test/valgrind.sh checks that it leaks nothing, and so that histories and reports don't.
 - That lost lines never make the reporter draw a line that the daemon didn't. test/lost_lines.sh deletes lines at random from 200 stored files, and checks each second's report.
-- That no restart and no second daemon puts a file's points out of order. test/restart.sh tries 200 runs whose times overlap, a file that's cut at each byte, and daemons that start at once. test/hosts.sh fails the reading of the file at each byte.
-- How much a report on a running daemon's points can lack, and that a stop completes it, which test/stop.sh checks.
-- What a question costs. test/hosts.sh requires a year's hourly reports from a million points within a second, and the tests report on the longest period that there is.
+- That no restart and no second daemon puts a file's points out of order. test/restart.sh tries 200 runs whose times overlap, a file that's cut at each byte, and daemons that start at once. test/daemon.sh fails the reading of the file at each byte.
+- How much a report on a running daemon's points can lack, and that a stop completes it, which test/live_reports.sh checks.
+- What a question costs. test/library.sh requires a year's hourly reports from a million points within a second, and the tests report on the longest period that there is.
 - The commands and the C examples above, which test/readme.sh runs as they're written.
 
 As a check on the claims themselves, a slow model in tests/ is compared with every call's answer, among flushes and refused readings. Another, in exact fractions, is compared with levels and reports. The time that a push takes was measured by hand, and nothing checks it.

@@ -24,13 +24,19 @@ expect_exit() {
 
 optimization=-O2
 
-# Builds the library for C, and then each of the named programs, as $out/NAME.
+# Builds the library for C, and then each of the named programs, as $out/NAME. The sample callers are
+# in hosts/c, and the test programs in test/c.
 build() {
   stet build --lib c thinner.stet -o $out/c
-  for program in "$@"; do compile $program hosts/c/$program.c; done
+  for program in "$@"; do
+    case $program in
+      *_test) compile $program -iquote hosts/c test/c/$program.c ;;
+      *) compile $program hosts/c/$program.c ;;
+    esac
+  done
 }
 
-# Takes a program's name and its C files, and links them with the library in $out/c.
+# Takes a program's name and what to give the compiler, and links it with the library in $out/c.
 compile() {
   executable=$out/$1
   shift

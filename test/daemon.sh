@@ -1,8 +1,8 @@
 #!/bin/sh
-# Builds the library for C, and tests it through the callers in hosts/c.
+# Checks what the sample daemon stores, from sound input and when its input or its storage fails.
 . test/helpers/common.sh
 
-build daemon reporter daemon_test stop_test year_test history_test memory_test
+build daemon reporter daemon_test
 
 $out/daemon < hosts/c/sample.txt > $out/stored.txt
 diff - $out/stored.txt <<'END'
@@ -117,11 +117,3 @@ END
 for gauge in schie vliet; do
   $out/reporter $gauge 1799999998 1800000052 60 1 < $out/restarted.txt > /dev/null
 done
-
-$out/stop_test
-
-$out/year_test
-
-$out/history_test
-
-$out/memory_test
