@@ -2,7 +2,7 @@
 # Checks what the sample daemon stores, from sound input and when its input or its storage fails.
 . test/helpers/common.sh
 
-build daemon reporter daemon_test
+build daemon daemon_test
 
 $out/daemon < hosts/c/sample.txt > $out/stored.txt
 diff - $out/stored.txt <<'END'
@@ -104,16 +104,5 @@ awk 'BEGIN { for (time = 0; ; time++) print "vliet", time, 0, 0, 0 }' \
   | (ulimit -f 1 && expect_exit 1 timeout 20 $out/daemon > $out/stored.txt 2> $out/errors.txt)
 grep -q 'store all the points' $out/errors.txt
 
-$out/daemon_test $out/restarted.txt
-grep -v '^#' $out/restarted.txt > $out/points.txt
-diff - $out/points.txt <<'END'
-schie 1799999998 -400 0 0 move
-schie 1799999999 -400 0 0 line 1799999998
-schie 1800000050 -400 0 0 move
-vliet 1800000000 -420 0 0 move
-schie 1800000051 -400 0 0 move
-END
-
-for gauge in schie vliet; do
-  $out/reporter $gauge 1799999998 1800000052 60 1 < $out/restarted.txt > /dev/null
-done
+# Its streams fail or are damaged at each byte in turn, and its clock is set.
+$out/daemon_test $out/unreadable.txt

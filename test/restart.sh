@@ -4,6 +4,7 @@
 . test/helpers/background.sh
 
 build daemon reporter
+compile daemon_with_fixed_clock hosts/c/daemon.c test/c/fixed_clock.c
 file=$out/stored.txt
 
 readings() { seq "$@" | sed 's/.*/vliet & -420 0 0/'; }
@@ -28,6 +29,41 @@ vliet 100 -420 0 0 move
 vliet 199 -420 0 0 line 100
 END
 $out/reporter vliet 0 200 200 1 < $file | grep -q 'seconds: 200 good'
+
+# Takes the clock's time and the exit code, and runs the daemon on the file.
+run_at() {
+  expect_exit "$2" env FIXED_CLOCK="$1" $out/daemon_with_fixed_clock $file \
+    > $out/printed.txt 2> $out/errors.txt
+  diff /dev/null $out/printed.txt
+}
+
+# A wrong time that was believed still holds its own gauge back after a restart, and no other.
+rm $file
+printf 'schie %s -400 0 0\n' 1799999998 1799999999 1800000050 | run_at 1800000000 0
+diff /dev/null $out/errors.txt
+run_at 1800000000 1 <<'END'
+schie 1800000000 -400 0 0
+vliet 1800000000 -420 0 0
+schie 1800000051 -400 0 0
+END
+echo 'line 1: not later than the reading before' | diff - $out/errors.txt
+
+# Once the clock is set back, a stored time can be too far ahead as well, which comes first.
+echo 'schie 1800000051 -400 0 0' | run_at 1799999900 1
+echo 'line 1: too far in the future' | diff - $out/errors.txt
+
+# Those three runs leave points that are in order, so both gauges can be reported on.
+grep -v '^#' $file > $out/points.txt
+diff - $out/points.txt <<'END'
+schie 1799999998 -400 0 0 move
+schie 1799999999 -400 0 0 line 1799999998
+schie 1800000050 -400 0 0 move
+vliet 1800000000 -420 0 0 move
+schie 1800000051 -400 0 0 move
+END
+for gauge in schie vliet; do
+  $out/reporter $gauge 1799999998 1800000052 60 1 < $file > /dev/null
+done
 
 # The file has rubbish in it, and an unfinished last line.
 printf 'vliet 5 -420 0 0 move\nrubbish\nvliet 9 -420 0 0 line' > $file

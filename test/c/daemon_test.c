@@ -258,28 +258,6 @@ static void test_examples_of_times(void) {
              "line 3: cut short, or holds a zero byte\n");
 }
 
-static void expect_run_on_file(char *path, const char *input, const char *errors) {
-  Run run = {.input = {.bytes = input, .size = strlen(input)}, .path = path};
-  run_daemon(&run);
-  assert(run.stored_size == 0 && strcmp(run.errors, errors) == 0);
-  assert(run.status == (errors[0] != '\0'));
-}
-
-// A wrong time that was believed still holds its own gauge back after a restart, and no other.
-static void test_restart_after_wrong_time(char *path) {
-  system_clock = 1800000000;
-  remove(path);
-  expect_run_on_file(
-    path, "schie 1799999998 -400 0 0\nschie 1799999999 -400 0 0\nschie 1800000050 -400 0 0\n", "");
-  expect_run_on_file(
-    path, "schie 1800000000 -400 0 0\nvliet 1800000000 -420 0 0\nschie 1800000051 -400 0 0\n",
-    "line 1: not later than the reading before\n");
-
-  // Once the clock is set back, a stored time can be too far ahead as well, which comes first.
-  system_clock -= 100;
-  expect_run_on_file(path, "schie 1800000051 -400 0 0\n", "line 1: too far in the future\n");
-}
-
 // A daemon that doesn't know all the stored points takes no reading, and doesn't even end a line.
 static void test_file_that_fails_to_be_read(char *path) {
   static const char points[] = "vliet 5 -420 0 0 move\nvliet 9 -420 0 0 line 5\n";
@@ -292,7 +270,7 @@ static void test_file_that_fails_to_be_read(char *path) {
   faulty_file = NULL;
 }
 
-// Takes a file to store in, which is left as the restart after a wrong time made it.
+// Takes the path of a file that the daemon may create.
 int main(int count, char **arguments) {
   assert(count == 2);
   test_disk_that_fills_for_a_moment();
@@ -302,5 +280,4 @@ int main(int count, char **arguments) {
   test_times_by_the_clock();
   test_examples_of_times();
   test_file_that_fails_to_be_read(arguments[1]);
-  test_restart_after_wrong_time(arguments[1]);
 }
