@@ -72,6 +72,22 @@ amstel from 0 to 30
   mm: none
 END
 
+# Takes the pumps that a failed poll gives while pump 0 runs, and the starts that are then reported.
+expect_starts() {
+  printf 'vliet 0 -420 0 1\nvliet 1 - 0 %s\nvliet 2 -420 0 1\n' "$1" | $out/daemon > $out/poll.txt
+  $out/reporter vliet 0 3 3 1 < $out/poll.txt > $out/printed.txt
+  diff - $out/printed.txt <<END
+vliet from 0 to 3
+  seconds: 2 good, 0 flagged, 1 with no level
+  mm: lowest -420.000, highest -420.000, mean -420.000
+  pump 0: ran 2 s, starts $2
+END
+}
+
+# A failed poll adds a start, unless it repeats the last known pumps.
+expect_starts 0 1
+expect_starts 1 0
+
 # The widest line, the last pump, and a level between -1 and 0.
 timeout 20 $out/reporter x -9223372036854775808 9223372036854775807 9223372036854775807 0 \
   > $out/printed.txt <<'END'

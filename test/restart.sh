@@ -78,6 +78,23 @@ vliet 10 -420 0 0 move
 # vliet: largest error 0.000 mm
 END
 
+# The last line was cut from "line 10" to "line 1". Only that line's join is lost.
+printf 'vliet 0 -420 0 0 move\nvliet 10 -420 0 0 line\nvliet 20 -420 0 0 line 1' > $file
+readings 21 22 | run 0 $file
+diff - $file <<'END'
+vliet 0 -420 0 0 move
+vliet 10 -420 0 0 line
+vliet 20 -420 0 0 line 1
+vliet 21 -420 0 0 move
+# schie: largest error 0.000 mm
+vliet 22 -420 0 0 line 21
+# vliet: largest error 0.000 mm
+END
+$out/reporter vliet 0 23 23 1 < $file > $out/printed.txt 2> $out/errors.txt
+grep -qxF '  seconds: 14 good, 0 flagged, 9 with no level' $out/printed.txt
+echo "line 3: taken as a move, since its start isn't the gauge's point before" \
+  | diff - $out/errors.txt
+
 # A second daemon is started before the first has stopped.
 rm $file
 start /dev/null $out/daemon $file

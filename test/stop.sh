@@ -20,6 +20,20 @@ vliet 2999 -391 0 0 line 0
 # vliet: largest error 0.958 mm
 END
 
+  # A daemon that's given a file stores them there, and prints nothing.
+  start $out/printed.txt $out/daemon $out/$signal.txt
+  seq 0 99 | sed 's/.*/vliet & -420 0 0/' >&3
+  wait_until has_read_all
+  stop $signal 0
+  diff /dev/null $out/printed.txt
+  diff /dev/null $out/complaints.txt
+  diff - $out/$signal.txt <<'END'
+vliet 0 -420 0 0 move
+# schie: largest error 0.000 mm
+vliet 99 -420 0 0 line 0
+# vliet: largest error 0.000 mm
+END
+
   # The largest errors are stored even if no reading came.
   start $out/stored.txt $out/daemon
   wait_until has_read_all

@@ -192,7 +192,7 @@ static void test_ignored_hangup_at_each_byte_of_input(bool is_socket) {
 }
 
 // The terminal passes on each byte as it comes, and they're all ready before the daemon starts.
-static Daemon prepare_terminal(size_t input_size) {
+static Daemon prepare_terminal(const char *input, size_t input_size) {
   int writer = posix_openpt(O_RDWR | O_NOCTTY);
   assert(writer != -1 && grantpt(writer) == 0 && unlockpt(writer) == 0);
   int reader = open(ptsname(writer), O_RDWR | O_NOCTTY);
@@ -201,7 +201,7 @@ static Daemon prepare_terminal(size_t input_size) {
   cfmakeraw(&mode);
   assert(tcsetattr(reader, TCSANOW, &mode) == 0);
 
-  assert(write(writer, readings, input_size) == (ssize_t)input_size);
+  assert(write(writer, input, input_size) == (ssize_t)input_size);
   for (int ready = 0; (size_t)ready < input_size; usleep(100)) {
     assert(ioctl(reader, FIONREAD, &ready) == 0);
   }
@@ -212,13 +212,32 @@ static Daemon prepare_terminal(size_t input_size) {
 static void test_terminal_closed_at_each_byte_of_input(bool owns_terminal) {
   for (size_t size = 0; size <= readings_size; size++) {
     Outcome expected = outcome_of_ending(size);
-    Daemon daemon = prepare_terminal(size);
+    Daemon daemon = prepare_terminal(readings, size);
     daemon.owns_terminal = owns_terminal;
     start(&daemon);
     await_rest(&daemon);
     close_input(&daemon);
     expect_outcome(&daemon, &expected);
   }
+}
+
+// With hangups ignored, that's a failure to read. The pending readings are still stored.
+static void test_terminal_closed_with_hangups_ignored(bool owns_terminal) {
+  static const char input[] = "vliet 0 -420 0 0\nvliet 1 -420 0 0\n";
+  Daemon daemon = prepare_terminal(input, sizeof input - 1);
+  daemon.owns_terminal = owns_terminal;
+  daemon.ignores_hangups = true;
+  start(&daemon);
+  await_rest(&daemon);
+  close_input(&daemon);
+
+  Outcome expected = {.printed = "vliet 0 -420 0 0 move\n"
+                                 "# schie: largest error 0.000 mm\n"
+                                 "vliet 1 -420 0 0 line 0\n"
+                                 "# vliet: largest error 0.000 mm\n"
+                                 "couldn't read all the readings, or store all the points\n",
+                      .status = W_EXITCODE(1, 0)};
+  expect_outcome(&daemon, &expected);
 }
 
 static void fill_pipe(Daemon *daemon, size_t room) {
@@ -277,4 +296,6 @@ int main(void) {
   test_ignored_hangup_at_each_byte_of_input(true);
   test_terminal_closed_at_each_byte_of_input(true);
   test_terminal_closed_at_each_byte_of_input(false);
+  test_terminal_closed_with_hangups_ignored(true);
+  test_terminal_closed_with_hangups_ignored(false);
 }
