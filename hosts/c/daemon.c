@@ -10,10 +10,8 @@
 
 #include <errno.h>
 #include <fcntl.h>
-#include <inttypes.h>
 #include <poll.h>
 #include <signal.h>
-#include <stdarg.h>
 #include <stdio.h>
 #include <stdlib.h>
 #include <string.h>
@@ -142,46 +140,46 @@ static bool is_stop(int error) {
 }
 
 // Returns false at the end of the input.
-static bool read_line(char **line, size_t *capacity) {
-  bool has_line = getline(line, capacity, stdin) != -1;
+static bool read_input_line(Line *line) {
+  bool has_line = read_line(stdin, line);
   if (ferror(stdin) && is_stop(errno)) clearerr(stdin);
   return has_line;
 }
 
-// Returns the line's station, or NULL if the line is malformed or names none.
-static Station *parse_line(char *line, thinner_Reading *reading) {
-  const char *words[6];
-  split_words(line, words, 6);
-  if (!parse_reading(words, reading) || words[5]) return NULL;
-  return find_station(words[0]);
+// Returns false after a failed write. Nothing is stored then, since it could run into an unfinished
+// line. A stop waits for a write, since not all storage restarts one that's interrupted.
+static bool begin_write(void) {
+  if (ferror(storage)) return false;
+  sigprocmask(SIG_BLOCK, &stop_signals, NULL);
+  return true;
 }
 
-// Nothing is stored after a failed write, since it could run into an unfinished line.
-__attribute__((format(printf, 1, 2))) static void store_text(const char *format, ...) {
-  if (ferror(storage)) return;
-
-  // A stop waits for the write, since not all storage restarts one that's interrupted.
-  sigprocmask(SIG_BLOCK, &stop_signals, NULL);
-  va_list arguments;
-  va_start(arguments, format);
-  vfprintf(storage, format, arguments);
-  va_end(arguments);
+static void end_write(void) {
   fflush(storage);
   sigprocmask(SIG_UNBLOCK, &stop_signals, NULL);
+}
+
+static void store_point(const StoredPoint *stored) {
+  if (!begin_write()) return;
+  write_point(storage, stored);
+  end_write();
+}
+
+static void store_largest_error(const char *gauge, int64_t thousandths) {
+  if (!begin_write()) return;
+  write_largest_error(storage, gauge, thousandths);
+  end_write();
 }
 
 // Stores the points, and frees their list.
 static void store(Station *station, thinner_PointList points) {
   for (size_t i = 0; i < points.size; i++) {
-    const thinner_Point *point = &points.data[i];
-    const thinner_Reading *reading = &point->reading;
-    char level[12] = "-";
-    if (!reading->is_missing) snprintf(level, sizeof level, "%" PRId32, reading->level);
-    char join[32] = "move";
-    if (point->is_joined) snprintf(join, sizeof join, "line %" PRId64, station->stored_time);
-    store_text("%s %" PRId64 " %s %" PRIu32 " %" PRIu32 " %s\n", station->name, reading->time,
-               level, reading->quality, reading->pumps, join);
-    note_stored(station, reading->time);
+    thinner_Point point = points.data[i];
+    store_point(&(StoredPoint){.gauge = station->name,
+                               .point = point,
+                               .has_start = point.is_joined,
+                               .start = station->stored_time});
+    note_stored(station, point.reading.time);
   }
   thinner_drop_PointList(&points);
 }
@@ -189,20 +187,22 @@ static void store(Station *station, thinner_PointList points) {
 // Notes the points that storage already has, and ends an unfinished last line, which counts like
 // any other. Returns false, with nothing stored, if it can't read them all.
 static bool resume_storage(void) {
-  char *line = NULL;
-  size_t capacity = 0;
-  bool is_ended = true;
-  for (ssize_t size; !ferror(storage) && (size = getline(&line, &capacity, storage)) != -1;) {
-    is_ended = line[size - 1] == '\n';
+  Line line = {0};
+  bool is_unfinished = false;
+  while (!ferror(storage) && read_line(storage, &line)) {
+    is_unfinished = is_cut_short(&line);
     StoredPoint stored;
-    if (memchr(line, '\0', size) || !parse_point(line, &stored)) continue;
+    if (has_zero_byte(&line) || !parse_point(&line, &stored)) continue;
     Station *station = find_station(stored.gauge);
     if (station) note_stored(station, stored.point.reading.time);
   }
-  free(line);
+  free(line.text);
   if (ferror(storage) || !feof(storage)) return false;
 
-  if (!is_ended) store_text("\n");
+  if (is_unfinished) {
+    putc('\n', storage);
+    fflush(storage);
+  }
   return true;
 }
 
@@ -237,12 +237,13 @@ static bool is_too_far_ahead(int64_t time) {
 }
 
 // Returns why the line was refused, or NULL if it wasn't.
-static const char *take_line(char *line) {
-  // Part of a line can look like a whole reading. The search stops at a zero byte, as parsing does.
-  if (!strchr(line, '\n')) return "cut short, or holds a zero byte";
+static const char *take_line(Line *line) {
+  const char *damage = find_damage(line);
+  if (damage) return damage;
 
   thinner_Reading reading;
-  Station *station = parse_line(line, &reading);
+  const char *name = parse_reading(line, &reading);
+  Station *station = name ? find_station(name) : NULL;
   if (!station) return "not a reading of a known gauge";
 
   // A gauge that took such a time would refuse every true reading until then.
@@ -260,9 +261,7 @@ static const char *take_line(char *line) {
 
 static void shut_down(Station *station) {
   store(station, thinner_Gauge_flush(&station->gauge));
-  int64_t error = thinner_Gauge_largest_error_thousandths(&station->gauge);
-  store_text("# %s: largest error %" PRId64 ".%03" PRId64 " mm\n", station->name, error / 1000,
-             error % 1000);
+  store_largest_error(station->name, thinner_Gauge_largest_error_thousandths(&station->gauge));
   thinner_drop_Gauge(&station->gauge);
 }
 
@@ -294,16 +293,15 @@ int main(int count, char **arguments) {
   }
 
   int status = EXIT_SUCCESS;
-  char *line = NULL;
-  size_t capacity = 0;
-  for (size_t number = 1; !ferror(storage) && read_line(&line, &capacity); number++) {
-    const char *refusal = take_line(line);
+  Line line = {0};
+  for (size_t number = 1; !ferror(storage) && read_input_line(&line); number++) {
+    const char *refusal = take_line(&line);
     if (refusal) {
       fprintf(stderr, "line %zu: %s\n", number, refusal);
       status = EXIT_FAILURE;
     }
   }
-  free(line);
+  free(line.text);
   close(ended_input);
 
   for (int i = 0; i < station_count; i++) shut_down(&stations[i]);

@@ -89,10 +89,11 @@ static void name_lost_starts(const Extract *extract) {
 }
 
 // Returns why the line was refused, or NULL if it wasn't.
-static const char *take_line(char *line, size_t number, const char *gauge, Extract *extract) {
-  // This comes first, since a damaged comment may hide a point. The search stops at a zero byte.
-  if (!strchr(line, '\n')) return "cut short, or holds a zero byte";
-  if (line[0] == '#') return NULL;
+static const char *take_line(Line *line, size_t number, const char *gauge, Extract *extract) {
+  // This comes first, since a damaged comment may hide a point.
+  const char *damage = find_damage(line);
+  if (damage) return damage;
+  if (is_comment(line)) return NULL;
 
   StoredPoint stored;
   if (!parse_point(line, &stored)) return "not a point";
@@ -104,12 +105,10 @@ static const char *take_line(char *line, size_t number, const char *gauge, Extra
 static bool read_history(const char *gauge, thinner_History *history) {
   Extract extract = {0};
   const char *refusal = NULL;
-  char *line = NULL;
-  size_t capacity = 0, number = 0;
-  while (!refusal && getline(&line, &capacity, stdin) != -1) {
-    refusal = take_line(line, ++number, gauge, &extract);
-  }
-  free(line);
+  Line line = {0};
+  size_t number = 0;
+  while (!refusal && read_line(stdin, &line)) refusal = take_line(&line, ++number, gauge, &extract);
+  free(line.text);
   if (!refusal && (ferror(stdin) || !feof(stdin))) {
     refusal = "couldn't be read";
     number++;

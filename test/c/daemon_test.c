@@ -14,6 +14,7 @@ static FILE *fdopen_with_faults(int descriptor, const char *mode);
 #undef main
 
 #include <assert.h>
+#include <inttypes.h>
 #include <time.h>
 
 // A crossing, a pump switch, an outage and a change of quality, with readings pending at the end.
