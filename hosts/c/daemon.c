@@ -5,13 +5,13 @@
 // with "-" for a missing level, and it stores the kept points in the file that it's given, or else
 // on standard output. SIGTERM, SIGINT and a hangup that isn't ignored end its input.
 
+#include "descriptors.h"
 #include "lines.h"
+#include "stop.h"
 #include "thinner.h"
 
 #include <errno.h>
 #include <fcntl.h>
-#include <poll.h>
-#include <signal.h>
 #include <stdio.h>
 #include <stdlib.h>
 #include <string.h>
@@ -72,91 +72,19 @@ static void note_stored(Station *station, int64_t time) {
 }
 
 static FILE *storage;
-
-static sigset_t stop_signals;
-static volatile sig_atomic_t is_stopping;
-// A descriptor that's always at its end.
-static int ended_input;
-// Whether the input is a terminal, and hangups aren't ignored.
-static bool input_can_hang_up;
-
-// A stop really ends the input. What was read is still in stdin's buffer, and the next read finds
-// the end. A flag alone would miss a signal that came between its test and the read.
-static void end_input(int signal_number) {
-  (void)signal_number;
-  int saved_errno = errno;
-  is_stopping = true;
-  dup2(ended_input, STDIN_FILENO);
-  errno = saved_errno;
-}
-
-// Moves a descriptor, so that it doesn't stand in for a standard stream that was left closed.
-// Returns -1 if that fails, or if it's given -1.
-static int above_standard_streams(int descriptor) {
-  if (descriptor == -1) return -1;
-  int moved = fcntl(descriptor, F_DUPFD, STDERR_FILENO + 1);
-  close(descriptor);
-  return moved;
-}
-
-// Returns false if the system has no descriptors to spare.
-static bool handle_signals(void) {
-  int ends[2];
-  if (pipe(ends) == -1) return false;
-  ended_input = above_standard_streams(ends[0]);
-  close(ends[1]);
-  if (ended_input == -1) return false;
-
-  sigemptyset(&stop_signals);
-  sigaddset(&stop_signals, SIGTERM);
-  sigaddset(&stop_signals, SIGINT);
-  struct sigaction hangup;
-  sigaction(SIGHUP, NULL, &hangup);
-  bool stops_at_hangup = hangup.sa_handler != SIG_IGN;
-  if (stops_at_hangup) sigaddset(&stop_signals, SIGHUP);
-  input_can_hang_up = stops_at_hangup && isatty(fileno(stdin));
-
-  struct sigaction stop = {.sa_handler = end_input, .sa_flags = SA_RESTART};
-  sigemptyset(&stop.sa_mask);
-  sigaction(SIGTERM, &stop, NULL);
-  sigaction(SIGINT, &stop, NULL);
-  if (stops_at_hangup) sigaction(SIGHUP, &stop, NULL);
-  sigprocmask(SIG_UNBLOCK, &stop_signals, NULL);
-
-  // A write to a closed pipe, or past a file's size limit, then fails like any other.
-  signal(SIGPIPE, SIG_IGN);
-  signal(SIGXFSZ, SIG_IGN);
-  return true;
-}
-
-// Whether a read only failed because the daemon is being stopped.
-static bool is_stop(int error) {
-  // Some reads fail in spite of SA_RESTART, such as one from a socket with a time limit.
-  if (error == EINTR) return is_stopping;
-
-  // Closing a terminal fails the read that waits on it, before any SIGHUP comes.
-  struct pollfd input = {.fd = STDIN_FILENO};
-  return error == EIO && input_can_hang_up && poll(&input, 1, 0) == 1 && (input.revents & POLLHUP);
-}
-
-// Returns false at the end of the input.
-static bool read_input_line(Line *line) {
-  bool has_line = read_line(stdin, line);
-  if (ferror(stdin) && is_stop(errno)) clearerr(stdin);
-  return has_line;
-}
+static Stops stops;
 
 // Returns false after a failed write. Nothing is stored then, since it could run into an unfinished
 // line. A stop waits for a write, since not all storage restarts one that's interrupted.
 static bool begin_write(void) {
   if (ferror(storage)) return false;
-  sigprocmask(SIG_BLOCK, &stop_signals, NULL);
+  hold_stops(&stops);
   return true;
 }
 
 static void end_write(void) {
   fflush(storage);
-  sigprocmask(SIG_UNBLOCK, &stop_signals, NULL);
+  allow_stops(&stops);
 }
 
 static void store_point(const StoredPoint *stored) {
@@ -271,7 +199,7 @@ int main(int count, char **arguments) {
     return exit_usage;
   }
 
-  if (!handle_signals()) {
+  if (!prepare_stops(&stops)) {
     perror("couldn't prepare for a stop");
     return EXIT_FAILURE;
   }
@@ -279,9 +207,9 @@ int main(int count, char **arguments) {
   storage = stdout;
   if (count == 2) {
     // A stop waits for this too, as it does for a write.
-    sigprocmask(SIG_BLOCK, &stop_signals, NULL);
+    hold_stops(&stops);
     const char *problem = open_storage(arguments[1]);
-    sigprocmask(SIG_UNBLOCK, &stop_signals, NULL);
+    allow_stops(&stops);
     if (problem) {
       fprintf(stderr, "%s: %s\n", arguments[1], problem);
       return EXIT_FAILURE;
@@ -294,7 +222,7 @@ int main(int count, char **arguments) {
 
   int status = EXIT_SUCCESS;
   Line line = {0};
-  for (size_t number = 1; !ferror(storage) && read_input_line(&line); number++) {
+  for (size_t number = 1; !ferror(storage) && read_until_stopped(&stops, &line); number++) {
     const char *refusal = take_line(&line);
     if (refusal) {
       fprintf(stderr, "line %zu: %s\n", number, refusal);
@@ -302,7 +230,7 @@ int main(int count, char **arguments) {
     }
   }
   free(line.text);
-  close(ended_input);
+  finish_reading();
 
   for (int i = 0; i < station_count; i++) shut_down(&stations[i]);
   bool has_failed = ferror(storage) || ferror(stdin);
