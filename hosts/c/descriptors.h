@@ -4,6 +4,7 @@
 #pragma once
 
 #include <fcntl.h>
+#include <stdio.h>
 #include <unistd.h>
 
 // Moves a descriptor, so that it doesn't stand in for a standard stream that was left closed.
@@ -13,4 +14,12 @@ static inline int above_standard_streams(int descriptor) {
   int moved = fcntl(descriptor, F_DUPFD, STDERR_FILENO + 1);
   close(descriptor);
   return moved;
+}
+
+// Returns NULL if it fails.
+static inline FILE *as_stream(int descriptor, const char *mode) {
+  if (descriptor == -1) return NULL;
+  FILE *stream = fdopen(descriptor, mode);
+  if (!stream) close(descriptor);
+  return stream;
 }

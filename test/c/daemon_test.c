@@ -67,16 +67,23 @@ static ssize_t read_input(void *cookie, char *into, size_t room) {
 
 // If it's set, the daemon's file is read from this instead.
 static Input *faulty_file;
+// The real file stays open meanwhile, so that the daemon can lock it.
+static int real_descriptor;
 
 static ssize_t forbid_write(void *cookie, const char *bytes, size_t size) {
   (void)cookie, (void)bytes, (void)size;
   abort();
 }
 
+static int close_real_file(void *cookie) {
+  (void)cookie;
+  return close(real_descriptor);
+}
+
 static FILE *fdopen_with_faults(int descriptor, const char *mode) {
   if (!faulty_file) return fdopen(descriptor, mode);
-  close(descriptor);
-  cookie_io_functions_t calls = {.read = read_input, .write = forbid_write};
+  real_descriptor = descriptor;
+  cookie_io_functions_t calls = {.read = read_input, .write = forbid_write, .close = close_real_file};
   return fopencookie(faulty_file, mode, calls);
 }
 
@@ -267,6 +274,7 @@ static void test_file_that_fails_to_be_read(char *path) {
     Run run = {.input = {.bytes = readings, .size = readings_size}, .path = path};
     run_daemon(&run);
     assert(has_complained(&run) && run.input.position == 0 && run.stored_size == 0);
+    assert(strstr(run.errors, ": couldn't be read\n") && faulty_file->position == size);
   }
   faulty_file = NULL;
 }
