@@ -120,8 +120,6 @@ static void run_daemon(Run *run) {
   stdout = fopencookie(run, "w", (cookie_io_functions_t){.write = write_output});
   stderr = fmemopen(run->errors, sizeof run->errors, "w");
 
-  // A new process would start with these clear.
-  for (int i = 0; i < station_count; i++) stations[i].has_stored = false;
   run->status = daemon_main(run->path ? 2 : 1, (char *[]){"daemon", run->path, NULL});
 
   fclose(stdin), fclose(stdout), fclose(stderr);
@@ -199,9 +197,9 @@ static void test_line_from_the_future(int64_t time) {
     char complaint[64], input[1024];
     sprintf(complaint, "line %d: too far in the future\n", ++number);
 
-    for (int gauge = 0; gauge < station_count; gauge++) {
+    for (int gauge = 0; gauge < canal_count; gauge++) {
       for (size_t i = 0; i < sizeof levels_and_flags / sizeof *levels_and_flags; i++) {
-        int size = sprintf(input, "%.*s%s %" PRId64 " %s\n%s", at, readings, stations[gauge].name,
+        int size = sprintf(input, "%.*s%s %" PRId64 " %s\n%s", at, readings, canals[gauge].name,
                            time, levels_and_flags[i], readings + at);
         Run run = {.input = {.bytes = input, .size = size}};
         run_daemon(&run);
