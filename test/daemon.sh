@@ -119,7 +119,8 @@ vliet 1 -420 0 0 line 0
 END
 printf 'line %s: not a reading of a known gauge\n' 3 4 5 | diff - $out/errors.txt
 
-# Damaged lines are reported. Zero bytes run into a crossing, and the last line is cut from pumps 12 to 1.
+# Damaged lines are reported. Zero bytes run into a crossing, and the last line is cut from pumps 12
+# to 1.
 printf 'schie 0 -400 0 12\nschie 1 -400 0 12\000\000schie 2 -200 0 12\nschie 3 -400 0 1' \
   | expect_exit 1 $out/daemon > $out/stored.txt 2>&1
 diff - $out/stored.txt <<'END'

@@ -87,8 +87,9 @@ static inline void write_point(FILE *file, const StoredPoint *stored) {
   char level[12] = "-", start[22] = "";
   if (!reading->is_missing) snprintf(level, sizeof level, "%" PRId32, reading->level);
   if (stored->has_start) snprintf(start, sizeof start, " %" PRId64, stored->start);
+  const char *join = stored->point.is_joined ? "line" : "move";
   fprintf(file, "%s %" PRId64 " %s %" PRIu32 " %" PRIu32 " %s%s\n", stored->gauge, reading->time,
-          level, reading->quality, reading->pumps, stored->point.is_joined ? "line" : "move", start);
+          level, reading->quality, reading->pumps, join, start);
 }
 
 // Returns false if the line isn't a point. The gauge's name is left in the line.

@@ -83,7 +83,8 @@ static int close_real_file(void *cookie) {
 static FILE *fdopen_with_faults(int descriptor, const char *mode) {
   if (!faulty_file) return fdopen(descriptor, mode);
   real_descriptor = descriptor;
-  cookie_io_functions_t calls = {.read = read_input, .write = forbid_write, .close = close_real_file};
+  cookie_io_functions_t calls = {
+    .read = read_input, .write = forbid_write, .close = close_real_file};
   return fopencookie(faulty_file, mode, calls);
 }
 

@@ -19,13 +19,13 @@ expect_exit() {
   wanted_code=$1 actual_code=0
   shift
   "$@" || actual_code=$?
-  test $actual_code = "$wanted_code" || fail "exit code $actual_code, and not $wanted_code, from: $*"
+  test $actual_code = "$wanted_code" || fail "exit code $actual_code, not $wanted_code, from: $*"
 }
 
 optimization=-O2
 
-# Builds the library for C, and then each of the named programs, as $out/NAME. The sample callers are
-# in hosts/c, and the test programs in test/c.
+# Builds the library for C, and then each of the named programs, as $out/NAME. The sample callers
+# are in hosts/c, and the test programs in test/c.
 build() {
   stet build --lib c thinner.stet -o $out/c
   for program in "$@"; do
