@@ -1,8 +1,9 @@
+import ./tests/helpers { each_second }
+
 // Whether the search is over, and where its line ends.
 fn search(levels: [i32], tolerance: u32, max_pending: u32 = 99) -> (Bool, Int) {
-  run = List.filled_by(levels.size, time => Reading { time, level: levels[time] })
   var fan = Fan.new()
-  is_over = fan.advance(run, Settings { tolerance, max_gap: 1, max_pending })
+  is_over = fan.advance(each_second(levels), Settings { tolerance, max_gap: 1, max_pending })
   (is_over, fan.end)
 }
 

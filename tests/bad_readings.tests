@@ -1,12 +1,11 @@
 // What a gauge stores while its sensor is faulty.
 
 import random
-import ./model { canal_readings, canal_settings }
+import ./helpers { canal_readings, canal_settings, each_second, in_order, thin }
 import /history { History }
-import /reading { Point, Reading }
+import /reading { Reading }
 import /report { Query }
 import /settings { Settings, Warning }
-import /thinner { Gauge }
 
 // The sample daemon's first gauge.
 const schie = Settings {
@@ -21,35 +20,6 @@ const schie = Settings {
 }
 
 const trusting = Settings { ..schie, bad_flags: 0 }
-
-data Stored { points: List<Point>, error: Int }
-
-// Flushes after each of the times in `flushes`, and at the end.
-fn thin(settings: Settings, readings: [Reading], flushes: [Int] = []) -> Stored {
-  var gauge = Gauge.new(settings), points = List<Point>()
-  for reading in readings {
-    points += gauge.push(reading)
-    if flushes.has(reading.time) { points += gauge.flush() }
-  }
-
-  points += gauge.flush()
-  Stored { points, error: gauge.largest_error_thousandths() }
-}
-
-// The times of the points, with a dash for each line, as in "0-4 5-9".
-fn Stored.sketch(self) -> Text {
-  var text = ""
-  for point in @points {
-    text.add(if point.is_joined { "-" } else { " " })
-    text.add_int(point.reading.time)
-  }
-
-  text.trim()
-}
-
-fn each_second(levels: [i32], quality: u32) -> List<Reading> {
-  List.filled_by(levels.size, time => Reading { time, level: levels[time], quality })
-}
 
 // Bad readings that alternate between two levels.
 fn jumps(count: Size) -> List<Reading> {
@@ -175,14 +145,12 @@ test "nor do they for any settings and readings" (
   drawn: List<Reading>,
   flushes: List<Int>,
 ) {
-  var readings = drawn.sorted_by(reading => reading.time)
-  readings.dedup_by(reading => reading.time)
-  expect_good_readings_unchanged(settings, readings, flushes)
+  expect_good_readings_unchanged(settings, in_order(drawn), flushes)
 }
 
 test "a bad stretch of any levels and times takes two points" (levels: Map<Int, i32>) {
   settings = Settings { ..schie, warnings: [], tolerance: 0, max_gap: u64.max_value() }
   readings = levels.map((time, level) => Reading { time, level, quality: 1 })
-  stored = thin(settings, readings.sorted_by(reading => reading.time))
+  stored = thin(settings, in_order(readings))
   expect stored.points.size == min(levels.size, 2) and stored.error == 0
 }

@@ -1,18 +1,10 @@
 // Compares the library with a slow model, which tries every line and keeps no range of slopes.
 
 import random
+import ./helpers { Outcome, canal_readings, canal_settings, each_second, in_order, thin }
 import /reading { Point, Reading }
 import /settings { Settings, Warning }
 import /thinner { Gauge, OutOfOrder }
-
-data Outcome { points: List<Point> = [], error: Int = 0 }
-
-fn thin(settings: Settings, readings: [Reading]) -> Outcome {
-  var gauge = Gauge.new(settings), points = List<Point>()
-  for reading in readings { points += gauge.push(reading) }
-  points += gauge.flush()
-  Outcome { points, error: gauge.largest_error_thousandths() }
-}
 
 // How far a line is from a reading, in thousandths, rounded up.
 fn miss(from: Reading, to: Reading, reading: Reading) -> Int {
@@ -93,44 +85,8 @@ test "agrees with the model on every short series of a few levels" {
   }
 
   for digits in 0..5.pow(5) {
-    readings = List.filled_by(5, time => Reading { time, level: i32(digits / 5.pow(time) % 5) })
+    readings = each_second(List.filled_by(5, place => i32(digits / 5.pow(place) % 5)))
     expect thin(settings, readings) == model(settings, readings)
-  }
-}
-
-// Noisy water that drifts, with uneven polling and now and then an event.
-pub fn canal_readings(edit rng: random.Rng, count: Size) -> List<Reading> {
-  noise = rng.below(6)
-  var readings = List<Reading>(), reading = Reading { time: -100, level: 0 }, tenths = 0, drift = 0
-  for _ in 0..count {
-    if rng.chance(0.03) { drift = rng.below(21) - 10 }
-    if rng.chance(0.01) { reading.pumps = u32(rng.below(4)) }
-    if rng.chance(0.01) { reading.quality = u32(rng.below(4)) }
-    if rng.chance(0.02) { reading.is_missing = rng.chance(0.3) }
-    tenths += drift
-    reading.time += 1 + rng.below(if rng.chance(0.03) { 6 } else { 2 })
-    reading.level = i32(tenths / 10 + rng.below(2 * noise + 1) - noise)
-    readings.push(reading)
-  }
-
-  readings
-}
-
-pub fn canal_settings(edit rng: random.Rng) -> Settings {
-  warnings = List.filled_by(rng.below(4), _ => {
-    Warning {
-      level: i32(rng.below(81) - 40),
-      margin: u32(rng.below(20)),
-      tolerance: u32(rng.below(5)),
-    }
-  })
-
-  Settings {
-    tolerance: u32(rng.below(9)),
-    warnings,
-    max_gap: 3,
-    max_pending: u32(rng.below(80)),
-    bad_flags: u32(rng.below(4)),
   }
 }
 
@@ -145,14 +101,13 @@ test "agrees with the model on any settings and readings" (
   settings: Settings,
   drawn: List<Reading>,
 ) {
-  var readings = drawn.sorted_by(reading => reading.time)
-  readings.dedup_by(reading => reading.time)
+  readings = in_order(drawn)
   expect thin(settings, readings) == model(settings, readings)
 }
 
 test "agrees with the model on lines of any size" (tolerance: u32, levels: Map<Int, i32>) {
   settings = Settings { tolerance, max_gap: u64.max_value(), max_pending: u32.max_value() }
-  readings = levels.map((time, level) => Reading { time, level }).sorted_by(reading => reading.time)
+  readings = in_order(levels.map((time, level) => Reading { time, level }))
   expect thin(settings, readings) == model(settings, readings)
 }
 

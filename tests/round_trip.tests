@@ -1,22 +1,11 @@
 // Thins readings and reads them back, and compares the answers with the readings themselves.
 
 import random
-import ./model { canal_readings, canal_settings }
+import ./helpers { canal_readings, canal_settings, in_order, thin }
 import /history { History }
-import /reading { Point, Reading }
+import /reading { Reading }
 import /report { Query, Report }
 import /settings { Settings }
-import /thinner { Gauge }
-
-fn stored(settings: Settings, readings: [Reading], flush_every: Int) -> History {
-  var gauge = Gauge.new(settings), points = List<Point>()
-  for i, reading in readings {
-    points += gauge.push(reading)
-    if (i + 1) % flush_every == 0 { points += gauge.flush() }
-  }
-
-  History.open(points + gauge.flush())
-}
 
 fn expect_readings_back(history: History, settings: Settings, readings: [Reading]) {
   for i, reading in readings {
@@ -58,7 +47,8 @@ fn expect_same_counts(
   query = Query { start, end, watched: settings.warnings.map(warning => warning.level), bad_flags }
   whole = counts(thinned.report(query))
 
-  unthinned = stored(settings, readings, flush_every: 1)
+  every_time = readings.map(reading => reading.time)
+  unthinned = History.open(thin(settings, readings, flushes: every_time).points)
   expect whole == counts(unthinned.report(query))
 
   early = counts(thinned.report(Query { ..query, end: middle }))
@@ -70,7 +60,8 @@ test "a noisy canal reads back, and neither thinning nor a split changes a count
   var rng = random.new(seed)
   settings = canal_settings(edit rng)
   readings = canal_readings(edit rng, 200)
-  history = stored(settings, readings, flush_every: 1 + rng.below(300))
+  flushes = readings.chunks(1 + rng.below(300)).map(chunk => chunk[chunk.size - 1].time)
+  history = History.open(thin(settings, readings, flushes).points)
   expect_readings_back(history, settings, readings)
   for _ in 0..5 {
     times = [rng.below(350) - 110, rng.below(350) - 110, rng.below(350) - 110]
@@ -79,9 +70,8 @@ test "a noisy canal reads back, and neither thinning nor a split changes a count
 }
 
 fn expect_round_trip(settings: Settings, drawn: [Reading], times: [Int; 3], bad_flags: u32) {
-  var readings = drawn.sorted_by(reading => reading.time)
-  readings.dedup_by(reading => reading.time)
-  history = stored(settings, readings, flush_every: Int.max_value())
+  readings = in_order(drawn)
+  history = History.open(thin(settings, readings).points)
   expect_readings_back(history, settings, readings)
   expect_same_counts(history, settings, readings, times, bad_flags)
 }
