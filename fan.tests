@@ -17,7 +17,7 @@ test "a line doesn't end on a reading that would pull it out of tolerance" {
   expect search([0, 0, -2, 2, 50], 2) == (true, 2)
 }
 
-test "the search goes on past such a reading while a slope remains" {
+test "the search goes on past a reading that no line can end on, while a slope remains" {
   expect search([0, 0, -2, 2, 0], 2) == (false, 4)
 }
 

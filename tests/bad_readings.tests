@@ -51,7 +51,7 @@ test "a bad stretch is read back as its line, and a report leaves it out" {
   expect History.open(thin(trusting, short_fault()).points).report(query) == report
 }
 
-test "no tolerance applies near a warning level, unless the reading has only other flags" {
+test "near a warning level, a bad reading has no tolerance, and one with only other flags does" {
   levels: List<i32> = [-310, -302, -318, -303, -310]
   stored = thin(schie, each_second(levels, each(1, 3)))
   expect stored.sketch() == "0-4" and stored.error == 0
@@ -140,7 +140,7 @@ test "bad flags change nothing for the other readings of a noisy canal" (seed: u
   expect_good_readings_unchanged(settings, readings, flushes)
 }
 
-test "nor do they for any settings and readings" (
+test "bad flags change nothing for the other readings, with any settings and readings" (
   settings: Settings,
   drawn: List<Reading>,
   flushes: List<Int>,

@@ -76,7 +76,7 @@ fn expect_round_trip(settings: Settings, drawn: [Reading], times: [Int; 3], bad_
   expect_same_counts(history, settings, readings, times, bad_flags)
 }
 
-test "so do any settings and readings" (
+test "any readings read back, and neither thinning nor a split changes a count" (
   settings: Settings,
   readings: List<Reading>,
   times: [Int; 3],
@@ -85,7 +85,11 @@ test "so do any settings and readings" (
   expect_round_trip(settings, readings, times, bad_flags)
 }
 
-test "so do lines of any size" (settings: Settings, levels: Map<Int, i32>, times: [Int; 3]) {
+test "lines of any size read back, and neither thinning nor a split changes a count" (
+  settings: Settings,
+  levels: Map<Int, i32>,
+  times: [Int; 3],
+) {
   unbroken = Settings { ..settings, max_gap: u64.max_value(), max_pending: u32.max_value() }
   expect_round_trip(unbroken, levels.map((time, level) => Reading { time, level }), times, 0)
 }

@@ -1,4 +1,4 @@
-// Compares the library with a slow model, which tries every line and keeps no range of slopes.
+// Compares a gauge with a slow model, which tries every line and keeps no range of slopes.
 
 import random
 import ./helpers { Outcome, canal_readings, canal_settings, each_second, in_order, thin }
@@ -76,7 +76,7 @@ fn model(settings: Settings, readings: [Reading]) -> Outcome {
   outcome
 }
 
-test "agrees with the model on every short series of a few levels" {
+test "thinning agrees with the model on every short series of a few levels" {
   settings = Settings {
     tolerance: each(0, 1, 2),
     warnings: [Warning { level: 4, margin: 1, tolerance: 0 }],
@@ -90,14 +90,14 @@ test "agrees with the model on every short series of a few levels" {
   }
 }
 
-test "agrees with the model on a noisy canal" (seed: u64) {
+test "thinning agrees with the model on a noisy canal" (seed: u64) {
   var rng = random.new(seed)
   settings = canal_settings(edit rng)
   readings = canal_readings(edit rng, 200)
   expect thin(settings, readings) == model(settings, readings)
 }
 
-test "agrees with the model on any settings and readings" (
+test "thinning agrees with the model on any settings and readings" (
   settings: Settings,
   drawn: List<Reading>,
 ) {
@@ -105,7 +105,7 @@ test "agrees with the model on any settings and readings" (
   expect thin(settings, readings) == model(settings, readings)
 }
 
-test "agrees with the model on lines of any size" (tolerance: u32, levels: Map<Int, i32>) {
+test "thinning agrees with the model on lines of any size" (tolerance: u32, levels: Map<Int, i32>) {
   settings = Settings { tolerance, max_gap: u64.max_value(), max_pending: u32.max_value() }
   readings = in_order(levels.map((time, level) => Reading { time, level }))
   expect thin(settings, readings) == model(settings, readings)
@@ -176,7 +176,7 @@ fn expect_agreement(settings: Settings, calls: List<Call>) {
   }
 }
 
-test "each call agrees with the model in every short series of pushes, repeats and flushes" {
+test "each gauge call agrees with the model in every short series of pushes, repeats and flushes" {
   settings = Settings { tolerance: 1, max_gap: 1, max_pending: each(0, 3, 9) }
   for digits in 0..6.pow(5) {
     var calls = List<Call>(), time = 0
@@ -190,7 +190,7 @@ test "each call agrees with the model in every short series of pushes, repeats a
   }
 }
 
-test "each call agrees with the model on a noisy canal, with flushes and late readings" (
+test "each gauge call agrees with the model on a noisy canal, with flushes and late readings" (
   seed: u64,
 ) {
   var rng = random.new(seed), calls = List<Call>()
@@ -208,14 +208,14 @@ test "each call agrees with the model on a noisy canal, with flushes and late re
   expect_agreement(settings, calls)
 }
 
-test "each call agrees with the model on any settings and calls" (
+test "each gauge call agrees with the model on any settings and calls" (
   settings: Settings,
   calls: List<Call>,
 ) {
   expect_agreement(settings, calls)
 }
 
-test "each call agrees with the model on lines of any size, with flushes" (
+test "each gauge call agrees with the model on lines of any size, with flushes" (
   tolerance: u32,
   polls: Map<Int, (i32, u8)>,
 ) {

@@ -139,7 +139,7 @@ fn crowded_points(edit rng: random.Rng) -> List<Point> {
   })
 }
 
-test "a list is refused at the model's first wrong point" (seed: u64) {
+test "a list of points is refused at the model's first wrong point" (seed: u64) {
   var rng = random.new(seed)
   points = crowded_points(edit rng).sorted_by(point => point.reading.time / 2)
   for position in 1..points.size {
@@ -153,7 +153,7 @@ test "a list is refused at the model's first wrong point" (seed: u64) {
   expect_agreement(points, Query { start: -3, end: 3 })
 }
 
-test "agrees with the model on every period of every short line" {
+test "a history agrees with the model on every period of every short line" {
   from = Point { reading: Reading { time: 0, level: 0 }, is_joined: false }
   to = Point { reading: Reading { time: each(1..7), level: i32(each(-4..=4)) }, is_joined: true }
   for start in -1..to.reading.time + 2 {
@@ -163,7 +163,7 @@ test "agrees with the model on every period of every short line" {
   }
 }
 
-test "agrees with the model on crowded points" (seed: u64) {
+test "a history agrees with the model on crowded points" (seed: u64) {
   var rng = random.new(seed)
   points = mended(crowded_points(edit rng))
   (a, b) = (rng.below(51) - 25, rng.below(51) - 25)
@@ -172,7 +172,7 @@ test "agrees with the model on crowded points" (seed: u64) {
   expect_agreement(points, Query { start: min(a, b), end: max(a, b), watched, bad_flags })
 }
 
-test "agrees with the model around any points and any time" (
+test "a history agrees with the model around any points and any time" (
   drawn: List<Point>,
   time: Int,
   watched: List<i32>,
