@@ -1,6 +1,6 @@
 // What a report's counts mean, one time at a time. Nothing here runs.
 
-import ./reading { Point, runs }
+import ./reading { Point, is_running }
 import ./redrawn { Drawn, drawn_at }
 
 // A kind of time that a report counts.
@@ -15,7 +15,7 @@ pub spec fn is_kind(found: Drawn?, bad_flags: u32, kind: Kind) -> Bool {
     :no_level => false
     :above(level) => is_good and drawn.top > level * drawn.bottom
     :below(level) => is_good and drawn.top < level * drawn.bottom
-    :running(pump) => runs(drawn.pumps, pump)
+    :running(pump) => is_running(drawn.pumps, pump)
   }
 }
 
@@ -36,8 +36,8 @@ pub spec fn starts(points: [Point], pump: Int, start: Int, end: Int) -> Int {
 
 pub spec fn is_start(points: [Point], pump: Int, i: Int) -> Bool {
   0 < i < points.size
-    and runs(points[i].reading.pumps, pump)
-    and not runs(points[i - 1].reading.pumps, pump)
+    and is_running(points[i].reading.pumps, pump)
+    and not is_running(points[i - 1].reading.pumps, pump)
 }
 
 pub proof fn times_add_up(

@@ -7,7 +7,7 @@ import ./counts { each_time_counts_once, is_start, starts, starts_between }
 import ./line { Line }
 import ./reading { Point, pump_count }
 import ./redrawn { drawn_at, is_sound, is_wrong, last_at, sound_points_are_in_order }
-import ./report { Query, Report, Tally, add_to_pumps, has_sides }
+import ./report { Query, Report, Tally, add_to_pumps, are_watched_counts }
 import ./slopes { Slope }
 
 // A list of points was refused. The first wrong one is at `position`, counted from 0.
@@ -82,7 +82,7 @@ export fn History.report(self, query: Query) -> Report fails EndBeforeStart {
     result.good == query.times(@points, :good, query.end)
       and result.flagged == query.times(@points, :flagged, query.end)
       and result.no_level == query.times(@points, :no_level, query.end)
-      and has_sides(result.watched, @points, query, query.end)
+      and are_watched_counts(result.watched, @points, query, query.end)
   }
 
   claim if succeeds {
@@ -184,7 +184,7 @@ fn History.line_from(self, position: Size) -> Line? {
   proved require position < @points.size
   claim if result is some(line) { line.from == @points[position].reading }
   claim if result is some(line) and position + 1 < @points.size {
-    line.from.time + line.slope.run <= @points[position + 1].reading.time
+    line.from.time + line.slope.duration <= @points[position + 1].reading.time
   }
 
   claim every time: Int {

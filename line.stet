@@ -4,21 +4,23 @@ import ./reading { Point, Reading }
 import ./redrawn { Drawn, drawn_at, nearest_thousandths }
 import ./slopes { Slope }
 
-// It covers `slope.run` whole times, the first of which is that of `from`.
+// It covers `slope.duration` whole times, the first of which is that of `from`.
 pub data Line { from: Reading, slope: Slope }
 
 // The line of a point that no other is joined to, which covers just that point's time.
 pub fn Line.dot(reading: Reading) -> Line {
-  Line { from: reading, slope: Slope { rise: 0, run: 1 } }
+  Line { from: reading, slope: Slope { rise: 0, duration: 1 } }
 }
 
-pub fn Line.end(self) -> i128 { i128(@from.time) + @slope.run }
+pub fn Line.end(self) -> i128 { i128(@from.time) + @slope.duration }
 
-pub spec fn Line.covers(self, time: Int) -> Bool { @from.time <= time < @from.time + @slope.run }
+pub spec fn Line.covers(self, time: Int) -> Bool {
+  @from.time <= time < @from.time + @slope.duration
+}
 
 pub spec fn Line.drawn_at(self, time: Int) -> Drawn {
-  top = @from.level * @slope.run + @slope.rise * (time - @from.time)
-  Drawn { top, bottom: @slope.run, quality: @from.quality, pumps: @from.pumps }
+  top = @from.level * @slope.duration + @slope.rise * (time - @from.time)
+  Drawn { top, bottom: @slope.duration, quality: @from.quality, pumps: @from.pumps }
 }
 
 // Whether it's what `points` draw at each time from `first` to `last`.
@@ -29,13 +31,13 @@ pub spec fn Line.is_drawn(self, points: [Point], first: Int, last: Int) -> Bool 
     and every time in first..last + 1 { drawn_at(points, time) == @drawn_at(time) }
 }
 
-// The level at a time, multiplied by the slope's run, which keeps it whole.
+// The level at a time, multiplied by the slope's duration, which keeps it whole.
 fn Line.height(self, time: Int) -> i128 {
   proved require @covers(time)
   claim result == @drawn_at(time).top
-  claim -(1 << 34) * @slope.run <= result <= (1 << 34) * @slope.run
+  claim -(1 << 34) * @slope.duration <= result <= (1 << 34) * @slope.duration
 
-  i128(@from.level) * @slope.run + i128(@slope.rise) * (i128(time) - @from.time)
+  i128(@from.level) * @slope.duration + i128(@slope.rise) * (i128(time) - @from.time)
 }
 
 // The level at a time, rounded to the nearest thousandth, with halves upward.
@@ -52,7 +54,7 @@ pub fn Line.thousandths_at(self, time: Int) -> Int {
 pub const max_millionths = 1 << 54
 
 pub spec fn Line.exact_mean(self, first: Int, last: Int) -> Int {
-  (500_000 * (@drawn_at(first).top + @drawn_at(last).top)).floor_div(@slope.run)
+  (500_000 * (@drawn_at(first).top + @drawn_at(last).top)).floor_div(@slope.duration)
 }
 
 // The mean of the exact levels from `first` to `last`, in millionths, rounded down.
@@ -61,7 +63,7 @@ pub fn Line.mean_millionths(self, first: Int, last: Int) -> Int {
   claim -max_millionths <= result <= max_millionths
   claim result == @exact_mean(first, last)
 
-  Int((500_000 * (@height(first) + @height(last))).floor_div(@slope.run))
+  Int((500_000 * (@height(first) + @height(last))).floor_div(@slope.duration))
 }
 
 // How many times are above a level, and how many below. A time that's on it is neither.
@@ -73,11 +75,11 @@ pub spec fn Line.has_sides(self, level: i32, first: Int, last: Int, sides: Sides
   sides.above <= last - first + 1
     and sides.below <= last - first + 1
     and every time in first..last + 1 {
-      (@drawn_at(time).top > level * @slope.run)
+      (@drawn_at(time).top > level * @slope.duration)
         == if @slope.rise >= 0 { last - time < sides.above } else { time - first < sides.above }
     }
     and every time in first..last + 1 {
-      (@drawn_at(time).top < level * @slope.run)
+      (@drawn_at(time).top < level * @slope.duration)
         == if @slope.rise >= 0 { time - first < sides.below } else { last - time < sides.below }
     }
 }
@@ -87,7 +89,7 @@ pub fn Line.sides(self, level: i32, first: Int, last: Int) -> Sides {
   proved require first <= last and @covers(first) and @covers(last)
   claim @has_sides(level, first, last, result)
 
-  mark = i128(level) * @slope.run
+  mark = i128(level) * @slope.duration
   (at_first, at_last) = (@height(first) - mark, @height(last) - mark)
   (low, high) = (min(at_first, at_last), max(at_first, at_last))
   (step, count) = (@slope.rise.abs(), u64(i128(last) - first + 1))

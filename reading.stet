@@ -19,7 +19,7 @@ pub fn Reading.has_level(self) -> Bool { not @is_missing }
 export const pump_count = 32
 
 // Whether a reading's `pumps` say that this one runs.
-pub spec fn runs(pumps: u32, pump: Int) -> Bool {
+pub spec fn is_running(pumps: u32, pump: Int) -> Bool {
   0 <= pump < pump_count and ((pumps >> pump) & 1) == 1
 }
 

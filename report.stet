@@ -4,7 +4,7 @@ part proofs/report
 
 import ./counts { Kind, times, times_grow }
 import ./line { Line, Sides, max_millionths }
-import ./reading { Point, pump_count, runs }
+import ./reading { Point, is_running, pump_count }
 import ./redrawn { drawn_at }
 import ./summary { Spread, Summary }
 
@@ -52,14 +52,20 @@ pub spec fn Tally.describes(self, points: [Point], query: Query, until: Int) -> 
   query.start <= until <= query.end
     and @good == query.times(points, :good, until)
     and @flagged == query.times(points, :flagged, until)
-    and has_sides(@watched, points, query, until)
+    and are_watched_counts(@watched, points, query, until)
     and every pump in 0..pump_count {
       @pump_times[pump] == query.times(points, :running(pump), until)
     }
     and @spread.describes(points, query.bad_flags, query.start, until, @good)
 }
 
-pub spec fn has_sides(watched: [Sides], points: [Point], query: Query, until: Int) -> Bool {
+// Whether those are the counts above and below each watched level, over the period before `until`.
+pub spec fn are_watched_counts(
+  watched: [Sides],
+  points: [Point],
+  query: Query,
+  until: Int,
+) -> Bool {
   watched.size == query.watched.size and every i in 0..watched.size {
     watched[i].above == query.times(points, :above(query.watched[i]), until)
       and watched[i].below == query.times(points, :below(query.watched[i]), until)
@@ -110,8 +116,8 @@ fn add_sides(
 ) {
   proved require query.start <= first and last < query.end and line.is_drawn(points, first, last)
   proved require (line.from.quality & query.bad_flags) == 0
-  proved require has_sides(watched, points, query, first)
-  claim has_sides(watched, points, query, last + 1)
+  proved require are_watched_counts(watched, points, query, first)
+  claim are_watched_counts(watched, points, query, last + 1)
 
   for i, level in query.watched {
     sides = line.sides(level, first, last)
@@ -125,7 +131,7 @@ fn add_sides(
 pub fn add_to_pumps(edit totals: [u64; pump_count], pumps: u32, count: u64) {
   proved require every pump in 0..pump_count { totals[pump] + count <= u64.max_value() }
   claim every pump in 0..pump_count {
-    totals[pump] == (old totals)[pump] + if runs(pumps, pump) { count } else { 0 }
+    totals[pump] == (old totals)[pump] + if is_running(pumps, pump) { count } else { 0 }
   }
 
   if pumps == 0 { return }

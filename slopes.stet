@@ -6,25 +6,28 @@ import ./reading { Reading, passes_within }
 const max_rise = 1 << 33
 
 type Rise = Int where -max_rise <= it <= max_rise
-type Run = u64 where it > 0
+type Elapsed = u64 where it > 0
 
-pub data Slope { rise: Rise, run: Run }
+pub data Slope { rise: Rise, duration: Elapsed }
 
 pub fn Slope.between(from: Reading, to: Reading) -> Slope {
   require from.time < to.time
 
-  Slope { rise: Int(to.level) - from.level, run: u64(i128(to.time) - from.time) }
+  Slope { rise: Int(to.level) - from.level, duration: u64(i128(to.time) - from.time) }
 }
 
 fn Slope.is_at_most(self, other: Slope) -> Bool {
-  i128(@rise) * other.run <= i128(other.rise) * @run
+  i128(@rise) * other.duration <= i128(other.rise) * @duration
 }
 
 // The slopes from `low` to `high`, inclusive.
 pub data SlopeRange { low: Slope, high: Slope }
 
 pub fn SlopeRange.all() -> SlopeRange {
-  SlopeRange { low: Slope { rise: -max_rise, run: 1 }, high: Slope { rise: max_rise, run: 1 } }
+  SlopeRange {
+    low: Slope { rise: -max_rise, duration: 1 },
+    high: Slope { rise: max_rise, duration: 1 },
+  }
 }
 
 // The slopes of the lines that start at `from` and pass within `tolerance` of `reading`.
@@ -55,10 +58,10 @@ pub fn SlopeRange.intersection(self, other: SlopeRange) -> SlopeRange {
 // Whether every line from `from` with one of these slopes passes within `tolerance` of `reading`.
 pub spec fn SlopeRange.stays_near(self, from: Reading, reading: Reading, tolerance: Int) -> Bool {
   opaque
-  (rise, run) = (reading.level - from.level, reading.time - from.time)
-  run > 0
-    and (rise - tolerance) * @low.run <= @low.rise * run
-    and @high.rise * run <= (rise + tolerance) * @high.run
+  (rise, duration) = (reading.level - from.level, reading.time - from.time)
+  duration > 0
+    and (rise - tolerance) * @low.duration <= @low.rise * duration
+    and @high.rise * duration <= (rise + tolerance) * @high.duration
 }
 
 pub proof fn line_stays_near(
@@ -89,8 +92,8 @@ pub proof fn empty_range_has_nothing(slopes: SlopeRange, slope: Slope) {
 pub spec fn Slope.passes_near(self, from: Reading, reading: Reading, tolerance: Int) -> Bool {
   opaque
   drawn = @rise * (reading.time - from.time)
-  measured = (reading.level - from.level) * @run
-  -tolerance * @run <= drawn - measured <= tolerance * @run
+  measured = (reading.level - from.level) * @duration
+  -tolerance * @duration <= drawn - measured <= tolerance * @duration
 }
 
 pub proof fn lowest_slope_passes_near(

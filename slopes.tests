@@ -6,13 +6,13 @@ fn near(time: Int, level: i32, tolerance: u32) -> SlopeRange {
 
 test "a range includes both of its ends" {
   slopes = near(3, 10, 2)
-  expect slopes.has(Slope { rise: each(16, 24), run: 6 })
-  expect not slopes.has(Slope { rise: each(15, 25), run: 6 })
+  expect slopes.has(Slope { rise: each(16, 24), duration: 6 })
+  expect not slopes.has(Slope { rise: each(15, 25), duration: 6 })
 }
 
 test "ranges that touch leave one slope, and ranges that don't leave none" {
   touching = near(1, 0, 1).intersection(near(2, 3, 1))
-  expect not touching.is_empty() and touching.has(Slope { rise: 1, run: 1 })
+  expect not touching.is_empty() and touching.has(Slope { rise: 1, duration: 1 })
   expect near(1, 0, 1).intersection(near(2, each(4, -4), 1)).is_empty()
 }
 

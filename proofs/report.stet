@@ -53,7 +53,7 @@ proof fn line_adds(points: [Point], query: Query, line: Line, first: Int, last: 
   claim every pump in 0..pump_count {
     query.times(points, :running(pump), last + 1)
       == query.times(points, :running(pump), first)
-        + if runs(line.from.pumps, pump) { count } else { 0 }
+        + if is_running(line.from.pumps, pump) { count } else { 0 }
   } by {
     times_grow(
       points,
@@ -63,7 +63,7 @@ proof fn line_adds(points: [Point], query: Query, line: Line, first: Int, last: 
       first,
       last + 1,
       first,
-      if runs(line.from.pumps, pump) { last + 1 } else { first },
+      if is_running(line.from.pumps, pump) { last + 1 } else { first },
     )
   }
 }
@@ -103,8 +103,9 @@ proof fn flagged_line_adds_no_sides(
   watched: [Sides],
 ) {
   require query.start <= first and last < query.end and line.is_drawn(points, first, last)
-  require (line.from.quality & query.bad_flags) != 0 and has_sides(watched, points, query, first)
-  claim has_sides(watched, points, query, last + 1)
+  require (line.from.quality & query.bad_flags) != 0
+    and are_watched_counts(watched, points, query, first)
+  claim are_watched_counts(watched, points, query, last + 1)
 
   prove every kind: Kind {
     if kind is :above(_) | :below(_) {

@@ -38,18 +38,18 @@ proof fn line_total(points: [Point], bad_flags: u32, line: Line, first: Int, las
 
   spec total = good_total(points, bad_flags, first, last + 1)
   spec count = last - first + 1
-  claim total * line.slope.run
+  claim total * line.slope.duration
     <= 500_000 * (line.drawn_at(first).top + line.drawn_at(last).top) * count
-    < (total + count) * line.slope.run
+    < (total + count) * line.slope.duration
 
   totals_add_up(points, bad_flags, first, last, last + 1)
   prove good_total(points, bad_flags, last, last + 1) == line.drawn_at(last).millionths()
   if first < last { line_total(points, bad_flags, line, first, last - 1) }
 }
 
-proof fn close_multiples(exact: Int, run: Int, count: Int, mean: Int, total: Int) {
-  require run > 0 and count > 0 and mean * run <= exact < (mean + 1) * run
-  require total * run <= exact * count < (total + count) * run
+proof fn close_multiples(exact: Int, duration: Int, count: Int, mean: Int, total: Int) {
+  require duration > 0 and count > 0 and mean * duration <= exact < (mean + 1) * duration
+  require total * duration <= exact * count < (total + count) * duration
   claim -count <= mean * count - total <= count
 }
 
@@ -83,7 +83,7 @@ pub proof fn Spread.grows(
   totals_add_up(points, bad_flags, start, first, last + 1)
   close_multiples(
     500_000 * (line.drawn_at(first).top + line.drawn_at(last).top),
-    line.slope.run,
+    line.slope.duration,
     last - first + 1,
     line.exact_mean(first, last),
     good_total(points, bad_flags, first, last + 1),
