@@ -1,6 +1,6 @@
 // Searches for the longest line from a kept reading to a later one.
 
-import ./reading { Reading, is_in_order }
+import ./reading { Reading, dropped, is_in_order }
 import ./settings { Settings }
 import ./slopes {
   Slope, SlopeRange, empty_range_has_nothing, line_stays_near, lowest_slope_passes_near,
@@ -144,5 +144,5 @@ fn Fan.narrow(edit self, run: [Reading], settings: Settings) {
 // A line from the first of `run` to beyond `run[count]` drops the readings up to that one.
 proof fn drops_at_least(run: [Reading], count: Size, to: Reading) {
   require is_in_order(run) and count < run.size and run[count].time < to.time
-  claim run.count(reading => run[0].time < reading.time < to.time) >= count
+  claim dropped(run[0], to, run) >= count
 }

@@ -1,6 +1,6 @@
 // The rule that each line goes as far as it may. Nothing here runs.
 
-import ./reading { Point, Reading, is_in_order }
+import ./reading { Point, Reading, dropped, is_in_order }
 import ./settings { Settings }
 
 // Whether every line from `from` that goes further than `end` would break a rule. It could go to
@@ -45,10 +45,6 @@ pub spec fn are_within_limit(settings: Settings, points: [Point], readings: [Rea
   every i in 1..points.size {
     dropped(points[i - 1].reading, points[i].reading, readings) < max(settings.max_pending, 1)
   }
-}
-
-pub spec fn dropped(from: Reading, to: Reading, readings: [Reading]) -> Int {
-  readings.count(reading => from.time < reading.time < to.time)
 }
 
 pub spec fn is_kept(points: [Point], reading: Reading) -> Bool {

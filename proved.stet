@@ -7,8 +7,8 @@ part proofs/bad_readings, proofs/round_trip, proofs/unthinned
 
 import ./counts { Kind, is_kind, is_start, starts, starts_add_up, starts_between, times }
 import ./history { History }
-import ./longest { dropped, is_longest }
-import ./reading { Point, Reading, passes_within, pump_count }
+import ./longest { is_longest }
+import ./reading { Point, Reading, dropped, passes_within, pump_count }
 import ./redrawn { drawn_at, is_sound, last_at, sound_points_are_in_order }
 import ./report { Query, Report }
 import ./settings { Settings }

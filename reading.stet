@@ -36,6 +36,11 @@ pub spec fn is_in_order(readings: [Reading]) -> Bool {
   }
 }
 
+// How many of `readings` a line from `from` to `to` passes without keeping.
+pub spec fn dropped(from: Reading, to: Reading, readings: [Reading]) -> Int {
+  readings.count(reading => from.time < reading.time < to.time)
+}
+
 // Whether the line from `from` to `to` passes within so many thousandths of a unit of `reading`.
 // Both sides are multiplied by the line's duration, so nothing is rounded.
 pub spec fn passes_within(from: Reading, to: Reading, reading: Reading, thousandths: Int) -> Bool {

@@ -1,6 +1,6 @@
 // A gauge's settings, and what they ask of its readings.
 
-import ./reading { Reading, passes_within }
+import ./reading { Reading, dropped, passes_within }
 
 // A level that matters, for high water or for low.
 pub data Warning {
@@ -131,8 +131,7 @@ pub spec fn Settings.misses(self, from: Reading, to: Reading, readings: [Reading
 
 // Whether that line would miss one of `readings`, or drop too many of them.
 pub spec fn Settings.rules_out(self, from: Reading, to: Reading, readings: [Reading]) -> Bool {
-  @misses(from, to, readings)
-    or readings.count(reading => from.time < reading.time < to.time) >= @max_pending
+  @misses(from, to, readings) or dropped(from, to, readings) >= @max_pending
 }
 
 // If `rules_out` refused too much, keeping every reading would count as thinning. Whatever the
