@@ -8,6 +8,7 @@ part proofs/bad_readings, proofs/round_trip, proofs/unthinned
 import ./counts { Kind, is_kind, is_start, starts, starts_add_up, starts_between, times }
 import ./history { History }
 import ./longest { is_longest }
+import ./proofs/spans { is_span, source, span_has_no_event, span_is_alike, span_join_follows_step }
 import ./reading { Point, Reading, dropped, passes_within, pump_count }
 import ./redrawn { drawn_at, is_sound, last_at, sound_points_are_in_order }
 import ./report { Query, Report }

@@ -96,34 +96,6 @@ proof fn twin_keeps_reading(a: Gauge, b: Gauge, i: Int) {
   }
 }
 
-// A point's join only depends on the reading before it.
-proof fn join_follows_reading(trend: Trend, i: Int, j: Int) {
-  require 0 <= i < trend.points.size and 0 <= j < trend.readings.size
-  require trend.points[i].reading == trend.readings[j]
-  claim trend.points[i].is_joined
-    == (j > 0
-      and not trend.readings[j].is_missing
-      and not trend.settings.is_break(trend.readings[j - 1], trend.readings[j]))
-
-  if i > 0 {
-    from = source(trend, i - 1)
-    prove is_span(trend, i, from, j)
-    if j > from + 1 {
-      prove every k in from..j + 1 {
-        are_alike(trend, trend.readings[from], trend.readings[k])
-      } by {
-        span_is_alike(trend, i, from, j, k)
-      }
-
-      prove every k in from + 1..j + 1 {
-        not trend.settings.is_break(trend.readings[k - 1], trend.readings[k])
-      } by {
-        span_has_no_event(trend, i, from, j, k)
-      }
-    }
-  }
-}
-
 proof fn twin_has_point(a: Gauge, b: Gauge, i: Int) {
   require are_twins(a, b) and 0 <= i < a.trend.points.size
   require is_good_for_both(a, b, a.trend.points[i].reading)
@@ -131,8 +103,12 @@ proof fn twin_has_point(a: Gauge, b: Gauge, i: Int) {
 
   twin_keeps_reading(a, b, i)
   (j, k) = (source(a.trend, i), place(b.trend, a.trend.points[i].reading))
-  join_follows_reading(a.trend, i, j)
-  join_follows_reading(b.trend, k, j)
+  prove (i > 0) == (j > 0) and (k > 0) == (j > 0)
+  if j > 0 {
+    span_join_follows_step(a.trend, i, source(a.trend, i - 1), j, j)
+    span_join_follows_step(b.trend, k, source(b.trend, k - 1), j, j)
+  }
+
   prove b.trend.points[k] == a.trend.points[i]
 }
 

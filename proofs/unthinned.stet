@@ -9,66 +9,6 @@ spec fn is_preserved(trend: Trend, kind: Kind) -> Bool {
   }
 }
 
-// Whether no count can tell two readings apart.
-spec fn are_alike(trend: Trend, a: Reading, b: Reading) -> Bool {
-  a.quality == b.quality
-    and a.pumps == b.pumps
-    and a.is_missing == b.is_missing
-    and (a.is_missing or every warning in trend.settings.warnings {
-      (a.level > warning.level) == (b.level > warning.level)
-        and (a.level < warning.level) == (b.level < warning.level)
-    })
-}
-
-// Whether points `i - 1` and `i` are readings `from` and `to`.
-spec fn is_span(trend: Trend, i: Int, from: Int, to: Int) -> Bool {
-  0 < i < trend.points.size
-    and 0 <= from < to < trend.readings.size
-    and trend.points[i - 1].reading == trend.readings[from]
-    and trend.points[i].reading == trend.readings[to]
-}
-
-// The position among the readings of point `i`.
-spec fn source(trend: Trend, i: Int) -> Int {
-  claim if 0 <= i < trend.points.size {
-    0 <= result < trend.readings.size and trend.readings[result] == trend.points[i].reading
-  }
-
-  point = trend.points.get(i) else return 0
-  trend.readings.find_where(reading => reading == point.reading) else 0
-}
-
-// Where a reading was dropped, there's no event.
-proof fn span_has_no_event(trend: Trend, i: Int, from: Int, to: Int, j: Int) {
-  require is_span(trend, i, from, to) and to > from + 1 and from < j <= to
-  claim not trend.settings.is_event(trend.readings[j - 1], trend.readings[j])
-
-  sound_points_are_in_order(trend.points)
-}
-
-proof fn span_is_alike(trend: Trend, i: Int, from: Int, to: Int, j: Int) {
-  decreases j - from
-  require is_span(trend, i, from, to) and to > from + 1 and from <= j <= to
-  claim are_alike(trend, trend.readings[from], trend.readings[j])
-
-  if j > from {
-    span_is_alike(trend, i, from, to, j - 1)
-    span_has_no_event(trend, i, from, to, j)
-  }
-}
-
-// A line is joined just if each step along it would have been.
-proof fn same_join(trend: Trend, all: [Point], i: Int, from: Int, to: Int, j: Int) {
-  require is_unthinned(all, trend) and is_span(trend, i, from, to) and from < j <= to
-  claim trend.points[i].is_joined == all[j].is_joined
-
-  if to > from + 1 {
-    prove every k in from..to + 1 { are_alike(trend, trend.readings[from], trend.readings[k]) } by {
-      span_is_alike(trend, i, from, to, k)
-    }
-  }
-}
-
 // A line whose ends are on one side of a level stays on that side.
 proof fn stays_on_side(points: [Point], time: Int, level: Int) {
   spec i = last_at(points, time)
@@ -106,7 +46,7 @@ proof fn same_kind(trend: Trend, all: [Point], bad_flags: u32, kind: Kind, time:
   (i, j) = (last_at(trend.points, time), last_at(all, time))
   if 0 <= i < trend.points.size - 1 {
     (from, to) = (source(trend, i), source(trend, i + 1))
-    same_join(trend, all, i + 1, from, to, j + 1)
+    span_join_follows_step(trend, i + 1, from, to, j + 1)
     if to == from + 1 {
       prove drawn_at(trend.points, time) == drawn_at(all, time)
     } else {
