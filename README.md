@@ -197,7 +197,7 @@ For one gauge, with any settings and any sequence of pushes and flushes:
 - No more than `max_pending` readings wait between calls. They only wait while one straight line from the last point could be within tolerance of all those that aren't bad.
 - Every push and flush ends, and no call panics.
 
-The rules are the claims in [trend.stet](trend.stet), [settings.stet](settings.stet) and [thinner.stet](thinner.stet), which ties them to the calls. [longest.stet](longest.stet) defines how far a line may go, and [proved.stet](proved.stet) has the two rules about bad readings.
+The rules are the claims in [trend.stet](trend.stet), [settings.stet](settings.stet) and [thinner.stet](thinner.stet), which ties them to the calls. [longest.stet](longest.stet) defines how far a line may go, and [laws/bad_readings.stet](laws/bad_readings.stet) has the two rules about bad readings.
 
 For any points that are read back, and any question:
 - A list is refused exactly when it has a wrong point, and with the position of the first. A period is refused exactly when it ends before it starts.
@@ -210,7 +210,7 @@ For all the points of one flushed gauge, read back:
 - They're never refused. Each reading that has a level and isn't bad is read back within its tolerance. No level is given at a missing reading, between it and its neighbors, or in a silence longer than `max_gap`.
 - Watching the gauge's own warning levels, a report has exactly the counts that keeping every reading would give.
 
-Those rules are the claims in [history.stet](history.stet) and [proved.stet](proved.stet). [redrawn.stet](redrawn.stet), [counts.stet](counts.stet) and [summary.stet](summary.stet) define their terms.
+Those rules are the claims in [history.stet](history.stet) and [laws/](laws). [redrawn.stet](redrawn.stet), [counts.stet](counts.stet) and [summary.stet](summary.stet) define their terms.
 
 Where the proofs stop:
 - **A restart makes a new gauge,** which knows nothing of the points that are already stored. If its first point isn't later than the last of those, a list that has both is refused. The sample daemon guards against that in a file that it's given, which is only tested.

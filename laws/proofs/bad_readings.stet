@@ -1,6 +1,6 @@
 // Why bad flags only change the points of bad readings.
 
-part of proved
+part of bad_readings
 
 spec fn is_good_for_both(a: Gauge, b: Gauge, reading: Reading) -> Bool {
   not a.trend.settings.is_bad(reading) and not b.trend.settings.is_bad(reading)

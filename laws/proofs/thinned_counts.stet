@@ -1,6 +1,6 @@
 // Why a trend's points say the same of each time as all of its readings would.
 
-part of proved
+part of thinned_counts
 
 spec fn is_preserved(trend: Trend, kind: Kind) -> Bool {
   match kind {

@@ -1,6 +1,6 @@
 // How a trend's points are drawn at the times of its readings, and between them.
 
-part of proved
+part of round_trip
 
 proof fn reading_is_drawn(trend: Trend, reading: Reading) {
   require trend.readings.has(reading) and not reading.is_missing
