@@ -1,32 +1,47 @@
 # Water Level Trend Thinner
 
-A library for C that reduces a stream of water levels to the few readings that are needed to redraw it within a tolerance. The tolerance is tighter near warning levels. Crossings of those levels, pump switches, outages and changes of quality are always kept. No tolerance applies to readings that are flagged as bad, so a faulty sensor's jumps aren't followed. It also reads levels and reports back from the kept points.
+This is a library for C programs that record water levels. It reduces a stream of readings to the few points that are needed to redraw it within a tolerance, which is tighter near warning levels. It always keeps the readings on both sides of an *event*: a warning level crossing, a pump switch, a change of quality, or the start or end of an outage. It also reads levels and reports back from the kept points.
 
-For each gauge it narrows the range of slopes that could represent the pending readings. When none remains, it keeps the furthest reading that a line can reach within tolerance, and starts again from there.
+Before you rely on it, read the [limits and warnings](#limits-and-warnings).
 
-## Build it and try it
+## Try it
+
+Build the library and its two sample callers:
 
 ```sh
 stet release thinner.stet --lib c -o dist/c
 cc -O2 -iquote dist/c hosts/c/daemon.c dist/c/libthinner.a -o dist/daemon
-dist/daemon < hosts/c/sample.txt
+cc -O2 -iquote dist/c hosts/c/reporter.c dist/c/libthinner.a -o dist/reporter
 ```
 
-[hosts/c/daemon.c](hosts/c/daemon.c) is a small caller with two gauges, which both count quality flag 1 as bad. It reads lines of `GAUGE TIME LEVEL QUALITY PUMPS`, and prints those that are kept. Each ends in `line T` if it's joined to the gauge's point before, whose time is T, or else in `move`. It reports bad or damaged lines and goes on, but stops if it can't store a point.
+The [daemon](hosts/c/daemon.c) has two gauges, `schie` and `vliet`. It reads lines of `GAUGE TIME LEVEL QUALITY PUMPS`, with `-` for a missing level, and prints those that are kept. Here the water rises past a warning level at -300 mm:
 
-Given a file, as in `dist/daemon points.txt`, it creates that file or appends to it, in place of standard output. It refuses a reading that isn't later than all of its gauge's points there, so a restart keeps them in order. A run's first point is always a `move`. It removes nothing from the file: it first ends an unfinished last line with a newline, and then passes over any line that isn't a point. If it can't open or read the file, or another daemon was given it and still runs, it says so, changes nothing and exits with 1. So stop the old daemon before you start the new one.
+```sh
+dist/daemon <<END
+schie 0 -315 0 0
+schie 1 -311 0 0
+schie 2 -306 0 0
+schie 3 -303 0 0
+schie 4 -299 0 0
+schie 5 -297 0 0
+schie 6 -295 0 0
+schie 7 -293 0 0
+END
+```
+```text
+schie 0 -315 0 0 move
+schie 3 -303 0 0 line 0
+schie 4 -299 0 0 line 3
+schie 7 -293 0 0 line 4
+# schie: largest error 1.000 mm
+# vliet: largest error 0.000 mm
+```
 
-**With no argument, a restart is unguarded.** A daemon that's run as `dist/daemon >> points.txt` knows nothing of that file's points, or of other daemons. If it stores a point that isn't later than its gauge's last, the reporter refuses that gauge for every period. The guard also covers just the one file, and not earlier ones that you join to it for a report.
+A point ends in `line T` if it's joined to the gauge's point before, whose time is T, or else in `move`. To store the points in a file, run `dist/daemon FILE`.
 
-Its times are seconds since the start of 1970, UTC. It refuses a reading that's more than 60 seconds ahead of the system clock, so keep that clock right. A wrong time that isn't that far ahead is still believed, and its gauge then refuses the true readings up to that time, even after a restart on the same file. That's at most a minute of live readings, but may be all the rest of an old file. No time is refused for its age.
+## Thin readings from C
 
-To stop it, end its input, or send it SIGTERM, SIGINT or SIGHUP, as closing its terminal does. If it was started with hangups ignored, as by `nohup`, it still ignores them. A signal ends the input at what the daemon has read so far, which may be in mid-line. It then stores each gauge's pending trend and largest error, and exits with 0, or with 1 if it refused a line or couldn't read or store. It waits for slow storage, but not for more input, and a second signal changes nothing. Lines that were sent but not yet read don't count, so to keep those too, end the input instead.
-
-**Ctrl-C on `dist/daemon | tee FILE` loses the pending readings,** and the daemon may still exit with 0. The signal ends `tee` too, and the daemon can't know that nobody read its last points. Closing the terminal does the same, even with `tee -i`. To be safe, run `dist/daemon FILE`, and watch it with `tail -f FILE`. If you need a pipeline, stop it by ending the daemon's input, or by signaling the daemon alone.
-
-A kill (SIGKILL, or another fatal signal) or a power cut still loses the largest errors, any lines that were read but not yet taken, and each gauge's readings since its last stored point. That's up to 3,600 readings a gauge, or an hour at one a second. There's no flush on a timer, so a silent gauge's may be much older. The daemon doesn't sync its output, so a power cut also loses the points that storage hadn't yet made safe.
-
-## Call it
+Make a gauge, push each reading to it, and store the points that come back. This program builds as the daemon does:
 
 ```c
 #include "thinner.h"
@@ -69,7 +84,7 @@ line to -203 at 99
 largest error: 0/1000
 ```
 
-Times and levels are whole numbers, in units of your choice. A reading also has `quality` (your own flags), `pumps` (a bit for each that runs) and `is_missing` (the poll gave no level, so don't draw that point).
+Times and levels are whole numbers, in units of your choice. A reading also has `quality` (your own flags), `pumps` (a bit for each that runs) and `is_missing` (the poll gave no level, which is an outage, so don't draw that point).
 
 | Setting | Meaning |
 |-|-|
@@ -77,20 +92,13 @@ Times and levels are whole numbers, in units of your choice. A reading also has 
 | `warnings` | Each has a `level`, and a `tolerance` for readings within its `margin`. The smallest tolerance that applies counts |
 | `max_gap` | A longer time between two readings is an outage. If it's left at 0, no lines are drawn |
 | `max_pending` | A point is kept as soon as this many readings wait, at 24 bytes each. If it's left at 0, every reading is kept |
-| `bad_flags` | A reading is bad if its `quality` has any of these flags. If it's left at 0, no reading is bad |
-
-No tolerance applies to a bad reading, even near a warning level, and it doesn't count toward the largest error. Of a stretch of bad readings with the same quality, the first and the last are kept, joined by a line. An outage ends a stretch, and a flush or `max_pending` still keeps a point in it. So do a pump switch and a warning level crossing, on both sides, so **a faulty sensor's jumps across a warning level are still stored.** The other readings give the same points whatever `bad_flags` is.
-
-Check each time against your own clock before you push it, as the daemon does, since one that's far in the future makes the gauge refuse the true readings after it.
-
-Flush a gauge before you drop it, or its pending readings are lost. Drop each list of points once, and use a gauge from one thread at a time. Running out of memory aborts the process.
-
-On a year of readings, one each second, a push took 45 to 135 ns on average, depending on the noise. A push that keeps a point takes longer, since it goes over the pending readings again.
+| `bad_flags` | A reading is bad if its `quality` has any of these flags. No tolerance applies to it, even near a warning level. If it's left at 0, no reading is bad |
 
 ## Read the points back
 
+The [reporter](hosts/c/reporter.c) reads the daemon's points. Its arguments are `GAUGE START END LENGTH BAD_FLAGS`, and then any levels to watch. It reports on periods of `LENGTH` seconds from `START`, and cuts the last one off at `END`.
+
 ```sh
-cc -O2 -iquote dist/c hosts/c/reporter.c dist/c/libthinner.a -o dist/reporter
 dist/daemon < hosts/c/sample.txt | dist/reporter schie 0 30 15 1 -300
 ```
 ```text
@@ -105,22 +113,6 @@ schie from 15 to 30
   level -300: 3 s above, 3 s below
   pump 0: ran 9 s, starts 0
 ```
-
-[hosts/c/reporter.c](hosts/c/reporter.c) is a second small caller, which reads the daemon's stored lines. Its arguments are `GAUGE START END LENGTH BAD_FLAGS`, and then any levels to watch. It reports on periods of `LENGTH` seconds (86400 for days) from `START`, and cuts the last one off at `END`. A pump with no time and no starts is left out. It passes over `#` lines and other gauges' points. Given a damaged or malformed line, or a refused point, it names the line, prints no report, and exits with 1. Wrong arguments make it exit with 2.
-
-It only draws a `line T` if the gauge's point before it in the input has time T. Otherwise it takes the point as `move`, names its line on standard error, and still prints its reports and exits with 0. The gauge's first point is never named for this. So if you delete a damaged line or leave out a day's points, the time that they covered has no level. A pump's starts are still counted against whichever point comes before.
-
-**A bare `line`, as in old files, has no such guard.** It's drawn from whichever of the gauge's points comes before it, so after lost lines an outage can be reported as good time. If you delete points there, change that gauge's next `line` to `move`.
-
-A failed write or a power cut can leave an unfinished last line, which the daemon ends when it's next given that file. If the reporter then refuses that line, delete it while no daemon runs on the file. One that was cut just after `line` is read as a bare `line`. Before you append by `>>`, remove the unfinished line yourself, or the next point runs into it and is lost.
-
-**A report shows readings that aren't stored yet as time with no level,** just like an outage. A running daemon holds back each gauge's readings since its last stored point. That's up to 3,599 readings: an hour at one a second, or five hours at one every 5 seconds. There's no flush on a timer, so a silent gauge's stay absent until its next reading or the daemon's stop, however long that takes. A file that's cut at midnight loses the line across the cut, so a day's file can lack that much at each end.
-
-For a complete report, first stop the daemon, or wait until it has stored a point of that gauge at or after `END`. Then give the reporter all the lines from the gauge's last point before `START` to that point, or to the stop. For a day, that means joining its file to those before and after it, in order, as by `cat`.
-
-**A level that's read back in a bad stretch may be far from the readings,** so a report should count at least the gauge's bad flags as bad. The points don't say which those were. For the sample daemon's, give the reporter a `BAD_FLAGS` that includes 1.
-
-**Lowest, highest and mean describe the redrawn trend,** and not the readings, so a peak that was within tolerance may not show. **Pump time in an outage isn't counted,** even if the pump ran on both sides of it. The times above and below one of the gauge's own warning levels are just what keeping every reading would give. For another level, they too describe the redrawn trend.
 
 From C, open one gauge's points, oldest first, and then ask any number of questions:
 
@@ -163,11 +155,7 @@ above: 1 of 11
 mean: -319455/1000
 ```
 
-A history has its own copy of the points, at 32 bytes each. They're refused if one isn't later than the one before, or is joined though either is missing or their qualities differ. The first point's join is ignored.
-
-There's a level at each point that isn't missing, and on each line. It has the quality and pumps of the last point at or before that time. Answers are in thousandths of a unit, rounded to the nearest, with halves upward. Only the mean may be rounded either way.
-
-A period is every whole time from `start` up to, but without, `end`. An end before the start is refused.
+There's a level at each point that isn't missing, and on each line. It has the quality and pumps of the last point at or before that time. Answers are in thousandths of a unit, rounded to the nearest, with halves upward. A period is every whole time from `start` up to, but without, `end`.
 
 | A report's field | Meaning |
 |-|-|
@@ -177,19 +165,14 @@ A period is every whole time from `start` up to, but without, `end`. An end befo
 | `pump_times` | For each of the 32 pumps, at how many good or flagged times it ran |
 | `pump_starts` | For each pump, the points in the period where it runs and didn't at the point before, even if they're unjoined, flagged or missing |
 
-A question takes a binary search, and a report also takes a step for each point in its period and each watched level. From a million points, a report for each hour of a year took 0.35 s in all, with 8 watched levels and every pump busy.
-
 ## What's proved
 
-An *event* is a warning level crossing, a pump switch, a change of quality, or the start or end of an outage.
-
-For one gauge, with any settings and any sequence of pushes and flushes:
+These hold for one gauge, with any settings and any sequence of pushes and flushes. Their claims are in [thinner.stet](thinner.stet), [trend.stet](trend.stet), [settings.stet](settings.stet) and [laws/](laws).
 - Each line passes within the applicable tolerance of every reading along it that isn't bad. A reading that has a level is only dropped where a line is drawn.
 - No line touches a missing reading, or bridges a silence longer than `max_gap` or a change of quality. Everywhere else, neighboring points are joined.
-- The readings on both sides of an event are kept, even if they're bad. Both have been returned once the second is pushed. A flush keeps the latest reading.
+- The readings on both sides of an event are returned by the time the second is pushed, even if they're bad. A flush keeps the latest reading.
 - Each line goes as far as the tolerances, events, flushes and `max_pending` allow, whatever is pushed later. That doesn't always give the fewest points overall.
-- After a flush, the readings that aren't bad have given exactly the points and joins that they would with no bad flags.
-- A bad reading is only kept as the gauge's first, beside an event, at a flush, or when `max_pending` readings have come since the point before.
+- A bad reading is only kept as the gauge's first, beside an event, at a flush, or when `max_pending` readings have come since the point before. After a flush, the other readings have given exactly the points and joins that they would with no bad flags.
 - The points are readings that were pushed, each given once, in order of time. After a flush they run from the first reading to the last.
 - The reported error is the largest vertical distance between a line and a reading along it that isn't bad, rounded up to a thousandth of a unit.
 - A reading is refused exactly when it isn't later than the last accepted one. The refusal's `latest` is that one's time, and nothing changes.
@@ -197,41 +180,65 @@ For one gauge, with any settings and any sequence of pushes and flushes:
 - No more than `max_pending` readings wait between calls. They only wait while one straight line from the last point could be within tolerance of all those that aren't bad.
 - Every push and flush ends, and no call panics.
 
-The rules are the claims in [trend.stet](trend.stet), [settings.stet](settings.stet) and [thinner.stet](thinner.stet), which ties them to the calls. [longest.stet](longest.stet) defines how far a line may go, and [laws/bad_readings.stet](laws/bad_readings.stet) has the two rules about bad readings.
-
-For any points that are read back, and any question:
-- A list is refused exactly when it has a wrong point, and with the position of the first. A period is refused exactly when it ends before it starts.
-- A level is given exactly where there's a line or a point that isn't missing. It's the exact level, rounded as above, with the right quality and pumps.
+These hold for points that are read back. Their claims are in [history.stet](history.stet) and [laws/](laws).
+- A list is refused exactly when a point isn't later than the one before, or is joined to it though either is missing or their qualities differ. The refusal gives the first such position, and the first point's join is ignored. A period is refused exactly when it ends before it starts.
+- A level is given exactly where and as described above.
 - A report's counts, lowest level and highest level are what looking at every time and point in the period would give. The mean is the exact one, rounded up or down.
 - Two adjoining periods' counts add up to those of the whole.
+- All the points of one flushed gauge are accepted as a list, and each reading that has a level and isn't bad is read back from them within its tolerance. No level is given at a missing reading, between it and its neighbors, or in a silence longer than `max_gap`.
+- A report on those points that watches the gauge's own warning levels has exactly the counts that keeping every reading would give.
 - No call panics.
 
-For all the points of one flushed gauge, read back:
-- They're never refused. Each reading that has a level and isn't bad is read back within its tolerance. No level is given at a missing reading, between it and its neighbors, or in a silence longer than `max_gap`.
-- Watching the gauge's own warning levels, a report has exactly the counts that keeping every reading would give.
-
-Those rules are the claims in [history.stet](history.stet) and [laws/](laws). [redrawn.stet](redrawn.stet), [counts.stet](counts.stet) and [summary.stet](summary.stet) define their terms.
-
-Where the proofs stop:
-- **A restart makes a new gauge,** which knows nothing of the points that are already stored. If its first point isn't later than the last of those, a list that has both is refused. The sample daemon guards against that in a file that it's given, which is only tested.
-- The rules about tolerance and error cover the readings that the library doesn't count as bad. That it only counts those with one of the `bad_flags` as bad is tested, and no claim says so.
-- A reading that still waits has no line yet, so the rules about lines and error only cover it once a later point is returned.
-- The proofs cover the library's Stet source, and no C. They assume that memory lasts, and that the caller keeps the duties at the top of the header.
-
-No rule rests on a check at run time.
+No rule rests on a check at run time. The rules about lines and error only cover a waiting reading once a later point is returned. The proofs cover the library's Stet source and no C, and assume that memory lasts and that the caller keeps the duties at the top of the header.
 
 ## What's only tested
 
-- That a report which counts at least the gauge's bad flags as bad is the same as if the gauge had none. tests/bad_readings.tests compares the two.
-- The C interface and the callers. test/library.sh checks a year of readings from C. test/daemon.sh runs the daemon, and cuts the daemon's input, damages it and fails its output, at each byte in turn.
-- That a line from the future changes nothing that's stored. test/daemon.sh sets the daemon's clock, and puts such a line before each of the others.
-- That SIGTERM, SIGINT and SIGHUP store just what ending the input would, and that an ignored hangup changes nothing. test/stop.sh signals the daemon at each byte of its input and of its output, and closes its terminal. It needs Linux.
-- That gauges and lists of points leak no memory, and that a gauge doesn't grow with age. test/library.sh counts the library's blocks from C, and test/valgrind.sh runs that test and the daemon under valgrind, if it's installed.
-- The reporter, which test/reporter.sh runs on the daemon's output, on wrong lines and on a million points. test/valgrind.sh checks that it leaks nothing, and so that histories and reports don't.
-- That lost lines never make the reporter draw a line that the daemon didn't. test/lost_lines.sh deletes lines at random from 200 stored files, and checks each second's report.
-- That no restart and no second daemon puts a file's points out of order. test/restart.sh tries 200 runs whose times overlap, a file that's cut at each byte, and daemons that start at once. test/daemon.sh fails the reading of the file at each byte.
-- How much a report on a running daemon's points can lack, and that a stop completes it, which test/live_reports.sh checks.
-- What a question costs. test/library.sh requires a year's hourly reports from a million points within a second, and the tests report on the longest period that there is.
-- The commands and the C examples above, which test/readme.sh runs as they're written.
+The command `stet test --scripts` runs the Stet tests and the scripts in [test/](test). They check these things, which aren't proved:
+- Only readings with one of the `bad_flags` count as bad. A report that counts at least those flags as bad is the same as if the gauge had none.
+- The C interface is right for a year of readings, and gives a year's hourly reports from a million points within a second.
+- The library and the callers leak no memory, and a gauge doesn't grow with age. Part of that check is skipped if valgrind isn't installed.
+- The daemon stores nothing false when its input is cut or damaged, its storage fails, or a time is in the future. A stop stores just what ending the input would, and an ignored hangup changes nothing. The tests of stops need Linux.
+- No restart and no second daemon puts the points of the file that it's given out of order.
+- The reporter refuses wrong lines, and lost lines never make it draw a `line T` that the daemon didn't. A report on a running daemon lacks no more than is said below.
+- The examples above print what's shown.
 
-As a check on the claims themselves, a slow model in tests/ is compared with every call's answer, among flushes and refused readings. Another, in exact fractions, is compared with levels and reports. The time that a push takes was measured by hand, and nothing checks it.
+As a check on the claims themselves, two slow models in [tests/](tests) are compared with a gauge's answers and a history's.
+
+## Limits and warnings
+
+### Calling the library
+
+- **Flush a gauge before you drop it,** or its pending readings are lost. Drop each list of points once, and use a gauge from one thread at a time. Running out of memory aborts the process.
+- **Check each time against your own clock before you push it.** One that's far in the future makes the gauge refuse the true readings after it.
+- **If a poll fails, repeat the last known `pumps`** in the missing reading. Otherwise a pump that ran all along seems to stop, and reports count a false start.
+- **A faulty sensor's jumps across a warning level are still stored,** since each is an event.
+- **A restart makes a new gauge,** which knows nothing of the stored points, and never joins its first point to them. If that point isn't later than the last of those, a list that has both is refused.
+- A push took 45 to 135 ns on average over a year of readings, depending on the noise. That was measured by hand, and nothing checks it. A push that keeps a point takes longer, since it goes over the pending readings again.
+- A history copies its points, at 32 bytes each. A question takes a binary search, and a report also takes a step for each point in its period and each watched level.
+
+### What a report means
+
+- **Lowest, highest and mean describe the redrawn trend,** so a peak that was within tolerance may not show. So do the times above and below a level that isn't one of the gauge's warning levels.
+- **Pump time in an outage isn't counted,** even if the pump ran on both sides of it.
+- **A level that's read back among bad readings may be far from them,** so a report should count at least the gauge's bad flags as bad. The points don't say which those were. The daemon's bad flag is 1.
+- **Readings that aren't stored yet show as time with no level,** just like an outage. The daemon holds back up to 3,599 readings of each gauge, which is an hour at one a second, or five hours at one every 5 seconds. There's no flush on a timer, so a silent gauge's are held until its next reading or the daemon's stop, however long that takes.
+- **A file that's cut at midnight loses the line across the cut,** so a day's file can lack that much at each end. For a complete report, first stop the daemon, or wait until it has stored a point of the gauge at or after `END`. Then give the reporter all the lines from the gauge's last point before `START` onward, joining files in order if need be.
+
+### Running the daemon
+
+- It reports a bad or damaged line and goes on, but stops if it can't store a point. It exits with 1 if it refused a line or couldn't read or store, and otherwise with 0.
+- Its times are seconds since the start of 1970, UTC. It refuses a reading that's more than 60 seconds ahead of the system clock, so keep that clock right. No time is refused for its age.
+- A wrong time that isn't that far ahead is believed, and its gauge then refuses the true readings up to that time, even after a restart on the same file. That's at most a minute of live readings, but may be all the rest of an old file.
+- Given a file, it creates it or appends to it, and refuses a reading that isn't later than all of its gauge's points there. It removes nothing, and passes over lines that aren't points. If it can't open or read the file, or another daemon has it, it says so, changes nothing and exits with 1. So stop the old daemon before you start the new one.
+- **With no argument, a restart is unguarded.** A daemon that's run as `dist/daemon >> FILE` knows nothing of that file's points, or of other daemons. One point that's out of order makes the reporter refuse that gauge for every period. Even with an argument, the guard doesn't cover earlier files that you join to that one.
+- To stop it, end its input, or send it SIGTERM, SIGINT or SIGHUP, as closing its terminal does. Hangups stay ignored if it was started that way, as by `nohup`. It then stores each gauge's pending trend and largest error. It waits for slow storage, and a second signal changes nothing.
+- A signal ends the input at what the daemon has read so far, which may be in mid-line. To keep the lines that were sent but not yet read, end the input instead.
+- **Ctrl-C on `dist/daemon | tee FILE` loses the pending readings,** since it ends `tee` too, and the daemon may still exit with 0. Closing the terminal does the same, even with `tee -i`. Run `dist/daemon FILE` instead, and watch it with `tail -f FILE`. If you need a pipeline, stop it by ending the daemon's input, or by signaling the daemon alone.
+- **A fatal signal such as SIGKILL, or a power cut, loses the pending readings,** which are up to 3,600 a gauge. It also loses the largest errors, and any lines that were read but not yet taken. The daemon doesn't sync its output, so a power cut loses the points that storage hadn't yet made safe too.
+
+### Damaged files and lost lines
+
+- Given a damaged or malformed line, or a refused point, the reporter names the line, prints no report, and exits with 1. It passes over `#` lines and other gauges' points. Wrong arguments make it exit with 2.
+- It only draws a `line T` if the gauge's point before it has time T. Otherwise it takes the point as `move`, names its line on standard error unless it's the gauge's first, and still reports and exits with 0. So the time that deleted lines covered has no level. A pump's starts are still counted against whichever point comes before.
+- **A bare `line`, as in old files, has no such guard,** so after lost lines an outage can be reported as good time. If you delete points there, change that gauge's next `line` to `move`.
+- A failed write or a power cut can leave an unfinished last line, which the daemon ends when it's next given that file. If the reporter then refuses that line, delete it while no daemon runs on the file. One that was cut just after `line` is read as a bare `line`. Before you append by `>>`, remove the unfinished line yourself, or the next point runs into it and is lost.

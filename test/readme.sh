@@ -17,9 +17,10 @@ run_commands() {
 }
 
 run_commands 1
-grep -q '^# vliet: largest error' $out/printed.txt
 run_commands 2
-block text 2 | diff - $out/printed.txt
+block text 1 | diff - $out/printed.txt
+run_commands 3
+block text 3 | diff - $out/printed.txt
 
 # Takes the number of a C block, and that of the text which it has to print.
 check_example() {
@@ -32,8 +33,8 @@ check_example() {
   if has_valgrind; then check_memory $out/example; fi
 }
 
-check_example 1 1
-check_example 2 3
+check_example 1 2
+check_example 2 4
 
 # The released header lists the settings as kept, among the proved claims of both calls that edit.
 for call in push flush; do
