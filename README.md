@@ -182,7 +182,7 @@ These hold for one gauge, with any settings and any sequence of pushes and flush
 
 These hold for points that are read back. Their claims are in [history.stet](history.stet) and [laws/](laws).
 - A list is refused exactly when a point isn't later than the one before, or is joined to it though either is missing or their qualities differ. The refusal gives the first such position, and the first point's join is ignored. A period is refused exactly when it ends before it starts.
-- A level is given exactly where and as described above.
+- A level is given exactly where there's a line or a point that isn't missing. It's the exact level, rounded as above, with the right quality and pumps.
 - A report's counts, lowest level and highest level are what looking at every time and point in the period would give. The mean is the exact one, rounded up or down.
 - Two adjoining periods' counts add up to those of the whole.
 - All the points of one flushed gauge are accepted as a list, and each reading that has a level and isn't bad is read back from them within its tolerance. No level is given at a missing reading, between it and its neighbors, or in a silence longer than `max_gap`.
